@@ -1,0 +1,21 @@
+# Notes
+
+## Open questions about the spec
+- **Where does "beyond the window" end and "late" begin?** On a counter that wraps, every number is
+  both ahead and behind. A number that is less than half a cycle ahead of the next expected one
+  counts as ahead. Any other is late, including one that is exactly half a cycle away.
+- **Is a second copy of a released item a duplicate, or late?** It's late. The buffer keeps no
+  history, so `duplicate` means that the first copy is still held.
+- **How long may an item be delayed?** The spec says less than a whole cycle. The exact bound is a
+  little tighter, since the window reaches ahead: an old item is refused while it's at most
+  `range - window` numbers behind the next expected one.
+
+## Rules that must always hold
+1. My items come out in order, each at most once and under the number that I gave it, even when the
+   counter wraps.
+2. Every number that the buffer moves past is either released or reported as skipped, exactly once.
+3. An item that was accepted is never lost, and a number is skipped only when I say so.
+4. A duplicate, a late item or one beyond the window is refused with the right reason, and changes
+   nothing. Every other item is accepted.
+5. The list of gaps has every number that is holding up an item, and no others.
+6. The buffer never keeps more slots than its window, whatever arrives.
