@@ -5,10 +5,10 @@ must not panic
 // The numbers that a sender uses. After `highest`, it starts again at `lowest`.
 pub data Counter { lowest: u64 = 0, highest: u64 } where lowest <= highest
 
-pub type Bits = Int where 1 <= it <= 64
-
 // The counter that fills a field of this many bits, such as 16 for RTP.
-pub fn Counter.of_bits(bits: Bits) -> Counter {
+pub fn Counter.of_bits(bits: Int) -> Counter {
+  require 1 <= bits <= 64
+
   claim result.lowest == 0 and result.size() == 1 << bits
 
   Counter { highest: u64.max_value() >> (64 - bits) }

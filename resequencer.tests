@@ -1,0 +1,65 @@
+// A buffer for a counter that runs from 0 to 99.
+fn buffer_at(first: u64, window: Size = 10) -> Resequencer<Text> {
+  Resequencer<Text>.new(first, Counter { highest: 99 }, window)
+}
+
+test "early items wait for their turn, across the wrap" {
+  var buffer = buffer_at(98)
+  buffer.insert(0, "c")
+  buffer.insert(99, "b")
+  expect buffer.pop() is none and buffer.size == 2
+  buffer.insert(98, "a")
+  expect buffer.pop() == (98, "a")
+  expect buffer.pop() == (99, "b")
+  expect buffer.pop() == (0, "c")
+  expect buffer.pop() is none and buffer.next == 1 and buffer.size == 0
+}
+
+test "each refusal has its reason, and the first copy of an item is the one that's kept" {
+  var buffer = buffer_at(95)
+  buffer.insert(95, "first")
+  buffer.insert(4, "at the edge of the window")
+  expect buffer.insert(95, "second") fails :duplicate
+  expect buffer.insert(5, "") fails :beyond_window
+  expect buffer.insert(44, "just under half a cycle ahead") fails :beyond_window
+  expect buffer.insert(45, "exactly half a cycle away") fails :late
+  expect buffer.insert(94, "") fails :late
+  expect buffer.insert(100, "") fails :outside_counter
+  expect buffer.size == 2 and buffer.pop() == (95, "first")
+  expect buffer.insert(95, "third") fails :late
+}
+
+test "bad settings are refused" {
+  expect buffer_at(0, window: 0) fails :empty_window
+  expect buffer_at(0, window: 50) fails :window_too_large
+  expect buffer_at(100) fails :first_outside_counter
+  expect buffer_at(99, window: 49).window == 49
+}
+
+test "an old item is mistaken for a new one only when the window comes round to it" {
+  var buffer = buffer_at(0)
+  for number in u64(0)..=90 {
+    if number > 0 { expect buffer.refusal(0) is not none }
+    buffer.insert(number, "")
+    _ = buffer.pop()
+  }
+
+  expect buffer.refusal(0) is none
+}
+
+test "an item that is itself none isn't taken for a gap" {
+  var buffer = Resequencer<Int?>.new(0, Counter.of_bits(8), 4)
+  nothing: Int? = none
+  buffer.insert(1, nothing)
+  buffer.insert(0, nothing)
+  expect buffer.insert(1, 7) fails :duplicate
+  expect buffer.pop() == (0, nothing) and buffer.pop() == (1, nothing)
+}
+
+unique type Ticket { seat: Int }
+
+test "items needn't be copyable" {
+  var buffer = Resequencer<Ticket>.new(0, Counter.of_bits(8), 4)
+  buffer.insert(0, Ticket { seat: 12 })
+  expect buffer.pop() is some((0, Ticket { seat: 12 }))
+}

@@ -1,0 +1,86 @@
+// Compares the buffer with a plain model, on generated calls. The model counts positions that never
+// wrap, keeps its items in a Map, and shares no code with the buffer.
+import resequencer { Counter, Refusal, Resequencer }
+
+type Model { lowest: u64, range: Int, window: Int, position: Int, items: Map<Int, Int> = Map() }
+
+fn Model.number(self, position: Int) -> u64 { @lowest + u64(position % @range) }
+
+// The position within a cycle from here that has this number.
+fn Model.find(self, number: u64) -> Int? {
+  for position in @position..@position + @range {
+    if @number(position) == number { return position }
+  }
+
+  none
+}
+
+fn Model.insert(edit self, number: u64, item: Int) -> Refusal? {
+  position = @find(number) else return :outside_counter
+  if @items.has(position) { return :duplicate }
+  ahead = position - @position
+  if 2 * ahead >= @range { return :late }
+  if ahead >= @window { return :beyond_window }
+  @items[position] = item
+  none
+}
+
+fn Model.pop(edit self) -> (u64, Int)? {
+  item = try @items.swap_remove(@position)
+  @position += 1
+  (@number(@position - 1), item)
+}
+
+// Counters are small, so that most runs wrap. They sit at the bottom or the top of a u64.
+type Range = Int where 3 <= it <= 20
+type Place = from_zero | from_one | at_the_top
+data Setup { range: Range, place: Place, window: u8, first: u8 }
+
+fn Setup.model(self) -> Model {
+  lowest: u64 = match @place {
+    :from_zero => 0
+    :from_one => 1
+    :at_the_top => u64.max_value() - u64(@range - 1)
+  }
+
+  window = 1 + Int(@window) % ((@range - 1) / 2)
+  Model { lowest, range: @range, window, position: Int(@first) }
+}
+
+// A number for a step to use: one in the window, any of the counter's, or any at all.
+type Pick = in_window(u8) | in_counter(u8) | exactly(u64)
+
+fn Model.pick(self, pick: Pick) -> u64 {
+  match pick {
+    :in_window(ahead) => @number(@position + Int(ahead) % @window)
+    :in_counter(ahead) => @number(@position + Int(ahead))
+    :exactly(number) => number
+  }
+}
+
+type Step = insert(List<Pick>) | pop
+
+test "the buffer agrees with the model" (setup: Setup, steps: List<Step>) {
+  var model = setup.model(), serial = 0
+  counter = Counter { lowest: model.lowest, highest: model.number(model.range - 1) }
+  var buffer = Resequencer<Int>.new(model.number(model.position), counter, model.window)
+  for step in steps {
+    match step {
+      :insert(picks) => for pick in picks {
+        number = model.pick(pick)
+        serial += 1
+        refusal = model.insert(number, serial)
+        expect buffer.refusal(number) == refusal
+        match refusal {
+          some(reason) =>
+            expect buffer.insert(number, serial) fails Refusal(given) and given == reason
+          none => buffer.insert(number, serial)
+        }
+      }
+      :pop => expect buffer.pop() == model.pop()
+    }
+
+    expect buffer.next == model.number(model.position)
+    expect buffer.size == model.items.size
+  }
+}
