@@ -10,10 +10,14 @@ pub module
 must not panic
 
 import ./counter as counting
+import ./span as spanning
 
 // The numbers that a sender uses, such as `Counter.of_bits(16)` or
 // `Counter { lowest: 1, highest: 255 }`.
 pub type Counter = counting.Counter
+
+// The numbers from `first` to `last`, including both. A gap across the wrap is two spans.
+pub type Span = spanning.Span
 
 // Why an item wasn't accepted.
 pub type Refusal = duplicate | late | beyond_window | outside_counter
@@ -147,6 +151,66 @@ pub fn Resequencer.pop(edit self) -> (u64, T)? {
   (number, item)
 }
 
+// Lists the numbers that haven't arrived although a later one has, in sequence order.
+pub fn Resequencer.missing(self) -> List<Span> {
+  // Every missing number is listed, and no other.
+  claim every offset in 0..@slots.size {
+    if @held(offset) is none {
+      any span in result { span.first <= @number_at(offset) <= span.last }
+    }
+  }
+
+  claim every span in result { @is_gap(span, @slots.size) }
+
+  // The spans are in order and don't overlap.
+  claim every i in 1..result.size { @offset_of(result[i - 1].last) < @offset_of(result[i].first) }
+
+  var spans = List<Span>(), offset = 0
+  while offset < @slots.size {
+    invariant 0 <= offset <= @slots.size
+    invariant every at in 0..offset {
+      if @held(at) is none {
+        any span in spans { span.first <= @number_at(at) <= span.last }
+      }
+    }
+
+    invariant every span in spans { @is_gap(span, offset) }
+    invariant every i in 1..spans.size {
+      @offset_of(spans[i - 1].last) < @offset_of(spans[i].first)
+    }
+
+    if @slots[offset] is none {
+      span = @gap_at(offset, @slots.size)
+      spans.push(span)
+      offset += Int(span.size())
+    } else {
+      offset += 1
+    }
+  }
+
+  spans
+}
+
+// The run of missing numbers that starts at an offset. It stops at an item, at the wrap or at
+// `end`.
+fn Resequencer.gap_at(self, offset: Size, end: Size) -> Span {
+  proved require offset < end <= @slots.size and @held(offset) is none
+
+  claim result.first == @number_at(offset) and @is_gap(result, end)
+
+  first = @counter.after(@next, u64(offset))
+  var last = first, at = offset + 1
+  while at < end and last < @counter.highest and @slots[at] is none {
+    invariant last - first == at - offset - 1 and last <= @counter.highest and offset < at <= end
+    invariant every i in offset..at { @held(i) is none }
+
+    last += 1
+    at += 1
+  }
+
+  Span { first, last }
+}
+
 // The claims above are written in these terms. An offset is a distance ahead of `next`.
 
 // The item that is held at an offset, if there is one.
@@ -168,6 +232,16 @@ pub spec fn Resequencer.reason_to_refuse(self, number: Int) -> Refusal? {
   }
 
   if 2 * offset < @counter.size() { :beyond_window } else { :late }
+}
+
+// A span's numbers come before the offset `end`, and no item is held for any of them.
+pub spec fn Resequencer.is_gap(self, span: Span, end: Int) -> Bool {
+  start = @offset_of(span.first)
+  stop = start + span.last - span.first + 1
+  @counter.has(span.first)
+    and @counter.has(span.last)
+    and stop <= end
+    and every offset in start..stop { @held(offset) is none }
 }
 
 // The buffer has the same settings as before, and expects the number that is `count` further on.

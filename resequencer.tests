@@ -63,3 +63,16 @@ test "items needn't be copyable" {
   buffer.insert(0, Ticket { seat: 12 })
   expect buffer.pop() is some((0, Ticket { seat: 12 }))
 }
+
+fn span(first: u64, last: u64) -> Span { Span { first, last } }
+
+test "gaps are listed up to the furthest item, and split at the wrap" {
+  var buffer = buffer_at(95)
+  expect buffer.missing() == []
+  buffer.insert(96, "")
+  buffer.insert(2, "")
+  expect buffer.missing() == [span(95, 95), span(97, 99), span(0, 1)]
+  buffer.insert(95, "")
+  buffer.insert(98, "")
+  expect buffer.missing() == [span(97, 97), span(99, 99), span(0, 1)]
+}

@@ -1,6 +1,6 @@
 // Compares the buffer with a plain model, on generated calls. The model counts positions that never
 // wrap, keeps its items in a Map, and shares no code with the buffer.
-import resequencer { Counter, Refusal, Resequencer }
+import resequencer { Counter, Refusal, Resequencer, Span }
 
 type Model { lowest: u64, range: Int, window: Int, position: Int, items: Map<Int, Int> = Map() }
 
@@ -29,6 +29,26 @@ fn Model.pop(edit self) -> (u64, Int)? {
   item = try @items.swap_remove(@position)
   @position += 1
   (@number(@position - 1), item)
+}
+
+fn Model.missing(self) -> List<u64> {
+  var numbers = List<u64>()
+  for position in @position..(@items.keys().max() else @position) {
+    if not @items.has(position) { numbers.push(@number(position)) }
+  }
+
+  numbers
+}
+
+// Lists the numbers in some spans, and checks that no two of the spans could have been one.
+fn numbers_in(spans: [Span]) -> List<u64> {
+  var numbers = List<u64>()
+  for span in spans {
+    if numbers.last() is some(previous) { expect i128(previous) + 1 != i128(span.first) }
+    for number in span.first..=span.last { numbers.push(number) }
+  }
+
+  numbers
 }
 
 // Counters are small, so that most runs wrap. They sit at the bottom or the top of a u64.
@@ -82,5 +102,6 @@ test "the buffer agrees with the model" (setup: Setup, steps: List<Step>) {
 
     expect buffer.next == model.number(model.position)
     expect buffer.size == model.items.size
+    expect numbers_in(buffer.missing()) == model.missing()
   }
 }
