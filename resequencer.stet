@@ -19,6 +19,9 @@ pub type Counter = counting.Counter
 // The numbers from `first` to `last`, including both. A gap across the wrap is two spans.
 pub type Span = spanning.Span
 
+// What became of the numbers that the buffer moved past.
+pub type Event<T: Owned> = released(u64, T) | skipped(Span)
+
 // Why an item wasn't accepted.
 pub type Refusal = duplicate | late | beyond_window | outside_counter
 
@@ -191,6 +194,88 @@ pub fn Resequencer.missing(self) -> List<Span> {
   spans
 }
 
+// Gives up on the first gap, so that the item behind it is next. Any items ahead of the gap that
+// haven't been popped yet are released first. If there's no gap, it does nothing.
+pub fn Resequencer.skip_gap(edit self) -> List<Event<T>> {
+  spec before = old self
+  spec count = numbers_covered(result)
+
+  claim before.is_account(result, count) and @has_passed(before, count)
+  claim every offset in 0..count { not before.is_end_of_gap(offset) }
+  claim if any offset in 0..before.slots.size { before.held(offset) is none } {
+    before.is_end_of_gap(count)
+  } else {
+    count == 0
+  }
+
+  for offset in 1..@slots.size {
+    invariant every at in 0..offset {
+      if @held(at) is none { @held(offset - 1) is none }
+    }
+
+    if @slots[offset - 1] is none and @slots[offset] is not none { return @advance(offset) }
+  }
+
+  []
+}
+
+// Moves past `count` numbers, releasing the items that are held and skipping the rest.
+fn Resequencer.advance(edit self, count: Int) -> List<Event<T>> {
+  spec before = old self
+
+  proved require 0 <= count <= @counter.max_window()
+
+  claim before.is_account(result, count) and @has_passed(before, count)
+
+  var events = List<Event<T>>(), done = 0
+  while done < count {
+    invariant 0 <= done <= count and @has_passed(before, done)
+    invariant before.is_account(events, done)
+
+    if @pop() is some((number, item)) {
+      events.push(:released(number, item))
+      done += 1
+    } else {
+      span = @skip(count - done)
+      events.push(:skipped(span))
+      done += Int(span.size())
+    }
+  }
+
+  events
+}
+
+// Moves past a run of missing numbers. It stops at an item, at the wrap or after `limit` numbers.
+fn Resequencer.skip(edit self, limit: Int) -> Span {
+  spec before = old self
+
+  proved require 1 <= limit <= @counter.max_window() and @held(0) is none
+
+  claim result.first == before.next and before.is_gap(result, limit)
+  claim @has_passed(before, result.last - result.first + 1)
+
+  // With nothing held there are no slots to look at, so a jump of any length takes one step.
+  span = if @slots.is_empty() {
+    Span { first: @next, last: @next + min(u64(limit - 1), @counter.highest - @next) }
+  } else {
+    @gap_at(0, min(limit, @slots.size))
+  }
+
+  if not @slots.is_empty() {
+    for done in 0..Int(span.size()) {
+      invariant @slots.size == before.slots.size - done
+      invariant every at in 0..@slots.size { identical(@slots[at], before.slots[done + at]) }
+      invariant @size == @slots.count(slot => slot is not none)
+
+      prove before.held(done) is none and @slots[0] is none
+      _ = @slots.pop_front()
+    }
+  }
+
+  @next = @counter.after(@next, span.size())
+  span
+}
+
 // The run of missing numbers that starts at an offset. It stops at an item, at the wrap or at
 // `end`.
 fn Resequencer.gap_at(self, offset: Size, end: Size) -> Span {
@@ -242,6 +327,35 @@ pub spec fn Resequencer.is_gap(self, span: Span, end: Int) -> Bool {
     and @counter.has(span.last)
     and stop <= end
     and every offset in start..stop { @held(offset) is none }
+}
+
+// An item is held at this offset, and the number before it is missing.
+pub spec fn Resequencer.is_end_of_gap(self, offset: Int) -> Bool {
+  offset > 0 and @held(offset - 1) is none and @held(offset) is not none
+}
+
+pub spec fn Event.size(self) -> Int {
+  match self {
+    :released(_, _) => 1
+    :skipped(span) => span.last - span.first + 1
+  }
+}
+
+pub spec fn numbers_covered<T: Owned>(events: [Event<T>]) -> Int {
+  events.sum(event => event.size())
+}
+
+// The events name each of the next `count` numbers once, in order. A number is released, with its
+// own item, if one is held for it. Otherwise it's skipped.
+pub spec fn Resequencer.is_account(self, events: [Event<T>], count: Int) -> Bool {
+  claim if result { count == numbers_covered(events) }
+
+  last = events.last() else return count == 0
+  start = count - last.size()
+  @is_account(events[..events.size - 1], start) and match last {
+    :released(number, item) => number == @number_at(start) and identical(some(item), @held(start))
+    :skipped(span) => span.first == @number_at(start) and @is_gap(span, count)
+  }
 }
 
 // The buffer has the same settings as before, and expects the number that is `count` further on.

@@ -76,3 +76,27 @@ test "gaps are listed up to the furthest item, and split at the wrap" {
   buffer.insert(98, "")
   expect buffer.missing() == [span(97, 97), span(99, 99), span(0, 1)]
 }
+
+test "giving up on a gap reports it, and leaves later gaps open" {
+  var buffer = buffer_at(98)
+  buffer.insert(2, "a")
+  buffer.insert(4, "b")
+  expect buffer.skip_gap() == [:skipped(span(98, 99)), :skipped(span(0, 1))]
+  expect buffer.insert(1, "too late now") fails :late
+  expect buffer.pop() == (2, "a")
+  expect buffer.missing() == [span(3, 3)]
+}
+
+test "items ahead of the gap are released before it's skipped" {
+  var buffer = buffer_at(0)
+  buffer.insert(0, "a")
+  buffer.insert(2, "b")
+  expect buffer.skip_gap() == [:released(0, "a"), :skipped(span(1, 1))]
+}
+
+test "with no gap, there's nothing to give up on" {
+  var buffer = buffer_at(0)
+  expect buffer.skip_gap() == []
+  buffer.insert(0, "a")
+  expect buffer.skip_gap() == [] and buffer.next == 0
+}

@@ -1,6 +1,6 @@
 // Compares the buffer with a plain model, on generated calls. The model counts positions that never
 // wrap, keeps its items in a Map, and shares no code with the buffer.
-import resequencer { Counter, Refusal, Resequencer, Span }
+import resequencer { Counter, Event, Refusal, Resequencer, Span }
 
 type Model { lowest: u64, range: Int, window: Int, position: Int, items: Map<Int, Int> = Map() }
 
@@ -38,6 +38,37 @@ fn Model.missing(self) -> List<u64> {
   }
 
   numbers
+}
+
+// A number that was moved past, with its item unless it was skipped.
+type Outcome = (u64, Int?)
+
+fn Model.move_to(edit self, end: Int) -> List<Outcome> {
+  var outcomes = List<Outcome>()
+  while @position < end {
+    outcomes.push((@number(@position), @items.swap_remove(@position)))
+    @position += 1
+  }
+
+  outcomes
+}
+
+fn Model.skip_gap(edit self) -> List<Outcome> {
+  var gap = @position
+  while @items.has(gap) { gap += 1 }
+  @move_to(@items.keys().filter(position => position > gap).min() else @position)
+}
+
+fn outcomes_of(events: [Event<Int>]) -> List<Outcome> {
+  var outcomes = List<Outcome>()
+  for event in events {
+    match event {
+      :released(number, item) => outcomes.push((number, item))
+      :skipped(span) => for number in span.first..=span.last { outcomes.push((number, none)) }
+    }
+  }
+
+  outcomes
 }
 
 // Lists the numbers in some spans, and checks that no two of the spans could have been one.
@@ -78,7 +109,7 @@ fn Model.pick(self, pick: Pick) -> u64 {
   }
 }
 
-type Step = insert(List<Pick>) | pop
+type Step = insert(List<Pick>) | pop | skip_gap
 
 test "the buffer agrees with the model" (setup: Setup, steps: List<Step>) {
   var model = setup.model(), serial = 0
@@ -98,6 +129,7 @@ test "the buffer agrees with the model" (setup: Setup, steps: List<Step>) {
         }
       }
       :pop => expect buffer.pop() == model.pop()
+      :skip_gap => expect outcomes_of(buffer.skip_gap()) == model.skip_gap()
     }
 
     expect buffer.next == model.number(model.position)
