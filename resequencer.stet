@@ -219,6 +219,39 @@ pub fn Resequencer.skip_gap(edit self) -> List<Event<T>> {
   []
 }
 
+// Gives up on everything before `number`, which becomes the next one expected. Items that are held
+// before it are released. It may be beyond the window, but not behind `next`.
+pub fn Resequencer.skip_to(edit self, number: u64) -> List<Event<T>> fails Refusal {
+  spec before = old self
+  spec count = before.offset_of(number)
+
+  claim if before.reason_to_refuse(number) is some(reason) and reason is :late | :outside_counter {
+    fails Refusal(given) and given == reason and identical(self, before)
+  } else {
+    succeeds and @next == number and before.is_account(result, count) and @has_passed(before, count)
+  }
+
+  if @refusal(number) is some(reason) and reason is :late | :outside_counter { fail reason }
+  @advance(Int(@counter.distance(@next, number)))
+}
+
+// If `number` is beyond the window, gives up on just enough of the oldest numbers to let it in.
+// Otherwise it does nothing. This trusts the number, so a corrupt one can skip up to half a cycle.
+pub fn Resequencer.make_room_for(edit self, number: u64) -> List<Event<T>> {
+  spec before = old self
+  spec count = numbers_covered(result)
+
+  claim before.is_account(result, count) and @has_passed(before, count)
+  claim if before.reason_to_refuse(number) == :beyond_window {
+    @reason_to_refuse(number) is none and @offset_of(number) == @window - 1
+  } else {
+    count == 0
+  }
+
+  if @refusal(number) != :beyond_window { return [] }
+  @advance(Int(@counter.distance(@next, number)) - @window + 1)
+}
+
 // Moves past `count` numbers, releasing the items that are held and skipping the rest.
 fn Resequencer.advance(edit self, count: Int) -> List<Event<T>> {
   spec before = old self

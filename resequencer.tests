@@ -100,3 +100,33 @@ test "with no gap, there's nothing to give up on" {
   buffer.insert(0, "a")
   expect buffer.skip_gap() == [] and buffer.next == 0
 }
+
+test "skipping to a number releases what's held before it, and keeps the rest" {
+  var buffer = buffer_at(97)
+  buffer.insert(98, "a")
+  buffer.insert(3, "b")
+  expect buffer.skip_to(2)
+    == [:skipped(span(97, 97)), :released(98, "a"), :skipped(span(99, 99)), :skipped(span(0, 1))]
+  expect buffer.skip_to(2) == []
+  expect buffer.skip_to(1) fails :late
+  expect buffer.skip_to(100) fails :outside_counter
+  expect buffer.missing() == [span(2, 2)] and buffer.size == 1
+}
+
+test "a loss that's longer than the window doesn't stall the buffer for good" {
+  var buffer = buffer_at(0)
+  expect buffer.insert(30, "a") fails :beyond_window
+  expect buffer.make_room_for(30) == [:skipped(span(0, 20))]
+  buffer.insert(30, "a")
+  expect buffer.missing() == [span(21, 29)]
+  expect buffer.make_room_for(20) == [] and buffer.make_room_for(25) == []
+}
+
+test "the longest jump on a 64-bit counter is reported at once" {
+  top = u64.max_value()
+  var buffer = Resequencer<Text>.new(top, Counter.of_bits(64), 4)
+  buffer.insert(0, "a")
+  expect buffer.skip_to(top / 2) fails :late
+  expect buffer.skip_to(top / 2 - 1)
+    == [:skipped(span(top, top)), :released(0, "a"), :skipped(span(1, top / 2 - 2))]
+}

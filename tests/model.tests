@@ -59,6 +59,18 @@ fn Model.skip_gap(edit self) -> List<Outcome> {
   @move_to(@items.keys().filter(position => position > gap).min() else @position)
 }
 
+fn Model.skip_to(edit self, number: u64) -> List<Outcome> {
+  position = @find(number) else fail Refusal.outside_counter
+  if 2 * (position - @position) >= @range { fail Refusal.late }
+  @move_to(position)
+}
+
+fn Model.make_room_for(edit self, number: u64) -> List<Outcome> {
+  position = @find(number) else return []
+  if 2 * (position - @position) >= @range { return [] }
+  @move_to(position + 1 - @window)
+}
+
 fn outcomes_of(events: [Event<Int>]) -> List<Outcome> {
   var outcomes = List<Outcome>()
   for event in events {
@@ -109,7 +121,7 @@ fn Model.pick(self, pick: Pick) -> u64 {
   }
 }
 
-type Step = insert(List<Pick>) | pop | skip_gap
+type Step = insert(List<Pick>) | pop | skip_gap | skip_to(Pick) | make_room_for(Pick)
 
 test "the buffer agrees with the model" (setup: Setup, steps: List<Step>) {
   var model = setup.model(), serial = 0
@@ -130,6 +142,19 @@ test "the buffer agrees with the model" (setup: Setup, steps: List<Step>) {
       }
       :pop => expect buffer.pop() == model.pop()
       :skip_gap => expect outcomes_of(buffer.skip_gap()) == model.skip_gap()
+      :skip_to(pick) => {
+        number = model.pick(pick)
+        outcomes = model.skip_to(number) catch reason {
+          expect buffer.skip_to(number) fails Refusal(given) and given == reason
+          continue
+        }
+
+        expect outcomes_of(buffer.skip_to(number)) == outcomes
+      }
+      :make_room_for(pick) => {
+        number = model.pick(pick)
+        expect outcomes_of(buffer.make_room_for(number)) == model.make_room_for(number)
+      }
     }
 
     expect buffer.next == model.number(model.position)
