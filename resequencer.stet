@@ -74,13 +74,7 @@ pub type Resequencer<T: Owned> {
 pub fn Resequencer.new(first: u64, counter: Counter, window: Size) -> Resequencer<T>
     fails SetupError {
   claim succeeds == (counter.lowest <= first <= counter.highest and 0 < 2 * window < counter.size())
-  claim if succeeds {
-    result.next == first
-      and result.counter == counter
-      and result.window == window
-      and result.size == 0
-      and every offset: Int { result.held(offset) is none }
-  }
+  claim if succeeds { result.is_fresh(first, counter, window) }
 
   if window == 0 { fail :empty_window }
   if window > counter.max_window() { fail :window_too_large }
@@ -252,6 +246,35 @@ pub fn Resequencer.make_room_for(edit self, number: u64) -> List<Event<T>> {
   @advance(Int(@counter.distance(@next, number)) - @window + 1)
 }
 
+// Ends a stream: releases every item that is held, and skips the gaps between them. The buffer
+// can't tell that items after the last of those were lost. If you know where the stream ended, use
+// `skip_to`, which reports them too.
+pub fn Resequencer.flush(edit self) -> List<Event<T>> {
+  spec before = old self
+  spec count = before.slots.size
+
+  claim before.is_account(result, count) and @has_passed(before, count) and @size == 0
+
+  @advance(@slots.size)
+}
+
+// Flushes the old stream, and then expects a new one that starts at `first`. The numbers between
+// the two belong to neither stream, so they aren't reported.
+pub fn Resequencer.restart(edit self, first: u64) -> List<Event<T>> fails SetupError {
+  spec before = old self
+
+  claim succeeds == (before.counter.lowest <= first <= before.counter.highest)
+  claim if fails { identical(self, before) }
+  claim if succeeds {
+    before.is_account(result, before.slots.size) and @is_fresh(first, before.counter, before.window)
+  }
+
+  if not @counter.has(first) { fail :first_outside_counter }
+  events = @flush()
+  @next = first
+  events
+}
+
 // Moves past `count` numbers, releasing the items that are held and skipping the rest.
 fn Resequencer.advance(edit self, count: Int) -> List<Event<T>> {
   spec before = old self
@@ -389,6 +412,15 @@ pub spec fn Resequencer.is_account(self, events: [Event<T>], count: Int) -> Bool
     :released(number, item) => number == @number_at(start) and identical(some(item), @held(start))
     :skipped(span) => span.first == @number_at(start) and @is_gap(span, count)
   }
+}
+
+// The buffer has these settings, and holds nothing.
+pub spec fn Resequencer.is_fresh(self, first: u64, counter: Counter, window: Int) -> Bool {
+  @next == first
+    and @counter == counter
+    and @window == window
+    and @size == 0
+    and every offset: Int { @held(offset) is none }
 }
 
 // The buffer has the same settings as before, and expects the number that is `count` further on.

@@ -130,3 +130,24 @@ test "the longest jump on a 64-bit counter is reported at once" {
   expect buffer.skip_to(top / 2 - 1)
     == [:skipped(span(top, top)), :released(0, "a"), :skipped(span(1, top / 2 - 2))]
 }
+
+test "a flush stops after the last item, and the stream can carry on from there" {
+  var buffer = buffer_at(0)
+  buffer.insert(0, "a")
+  buffer.insert(3, "b")
+  expect buffer.flush() == [:released(0, "a"), :skipped(span(1, 2)), :released(3, "b")]
+  expect buffer.flush() == []
+  expect buffer.insert(2, "straggler") fails :late
+  buffer.insert(4, "c")
+  expect buffer.pop() == (4, "c")
+}
+
+test "a restart hands over what's left of the old stream" {
+  var buffer = buffer_at(50)
+  buffer.insert(51, "old")
+  expect buffer.restart(100) fails :first_outside_counter
+  expect buffer.restart(45) == [:skipped(span(50, 50)), :released(51, "old")]
+  expect buffer.next == 45 and buffer.missing() == []
+  buffer.insert(51, "new")
+  expect buffer.flush() == [:skipped(span(45, 50)), :released(51, "new")]
+}

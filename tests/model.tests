@@ -71,6 +71,11 @@ fn Model.make_room_for(edit self, number: u64) -> List<Outcome> {
   @move_to(position + 1 - @window)
 }
 
+fn Model.flush(edit self) -> List<Outcome> {
+  furthest = @items.keys().max() else return []
+  @move_to(furthest + 1)
+}
+
 fn outcomes_of(events: [Event<Int>]) -> List<Outcome> {
   var outcomes = List<Outcome>()
   for event in events {
@@ -121,7 +126,14 @@ fn Model.pick(self, pick: Pick) -> u64 {
   }
 }
 
-type Step = insert(List<Pick>) | pop | skip_gap | skip_to(Pick) | make_room_for(Pick)
+type Step =
+  | insert(List<Pick>)
+  | pop
+  | skip_gap
+  | skip_to(Pick)
+  | make_room_for(Pick)
+  | flush
+  | restart(Pick)
 
 test "the buffer agrees with the model" (setup: Setup, steps: List<Step>) {
   var model = setup.model(), serial = 0
@@ -154,6 +166,16 @@ test "the buffer agrees with the model" (setup: Setup, steps: List<Step>) {
       :make_room_for(pick) => {
         number = model.pick(pick)
         expect outcomes_of(buffer.make_room_for(number)) == model.make_room_for(number)
+      }
+      :flush => expect outcomes_of(buffer.flush()) == model.flush()
+      :restart(pick) => {
+        first = model.pick(pick)
+        if model.find(first) is some(position) {
+          expect outcomes_of(buffer.restart(first)) == model.flush()
+          model.position = position
+        } else {
+          expect buffer.restart(first) fails :first_outside_counter
+        }
       }
     }
 
