@@ -1,0 +1,58 @@
+// A voice receiver. It reorders packets, asks for the missing ones, and plays one frame on each
+// tick of the sound card, whether or not that frame has come.
+import resequencer { Counter, Event, Resequencer }
+
+type Input = packet(u16, Text) | tick | sender_reset(u16)
+
+fn receive(edit buffer: Resequencer<Text>, number: u16, sound: Text) {
+  // Live sound can't wait, so a packet beyond the window pushes the oldest numbers out.
+  play(buffer.make_room_for(number))
+  buffer.insert(number, sound) catch reason {
+    Console.print("drop {number}: {reason}")
+    return
+  }
+
+  gaps = buffer.missing()
+  if not gaps.is_empty() { Console.print("ask again for {gaps}") }
+}
+
+fn tick(edit buffer: Resequencer<Text>) {
+  // This moves past exactly one number, which is either released or skipped.
+  play(buffer.skip_to(buffer.counter.after(buffer.next, 1)))
+}
+
+fn play(events: [Event<Text>]) {
+  for event in events {
+    match event {
+      :released(number, sound) => Console.print("play {number} {sound}")
+      :skipped(span) => Console.print("silence for {span}")
+    }
+  }
+}
+
+fn main() {
+  inputs: List<Input> = [
+    :packet(65_534, "can"),
+    :packet(1, "me"),
+    :packet(65_535, "you"),
+    :packet(65_535, "you"),
+    :tick,
+    :tick,
+    :tick,
+    :packet(0, "hear"),
+    :packet(10, "now"),
+    :sender_reset(700),
+    :packet(700, "hello"),
+  ]
+
+  var buffer = Resequencer<Text>.new(first: 65_534, counter: Counter.of_bits(16), window: 8)
+  for input in inputs {
+    match input {
+      :packet(number, sound) => receive(edit buffer, number, sound)
+      :tick => tick(edit buffer)
+      :sender_reset(first) => play(buffer.restart(first))
+    }
+  }
+
+  play(buffer.flush())
+}
