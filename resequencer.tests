@@ -151,3 +151,12 @@ test "a restart hands over what's left of the old stream" {
   buffer.insert(51, "new")
   expect buffer.flush() == [:skipped(span(45, 50)), :released(51, "new")]
 }
+
+test "a sender that gets half a cycle ahead looks late, until the buffer catches up" {
+  var buffer = buffer_at(0, window: 49)
+  buffer.insert(48, "a")
+  expect buffer.make_room_for(55) == []
+  expect buffer.insert(55, "b") fails :late
+  expect buffer.skip_gap() == [:skipped(span(0, 47))]
+  buffer.insert(55, "b")
+}
