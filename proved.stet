@@ -22,6 +22,7 @@ pub fn run_stream(first: u64, counter: Counter, window: Size, calls: [Call]) -> 
   var buffer = Resequencer<Int>.new(first, counter, window)
   var log = Log { accepted: [], events: [] }
   for call in calls {
+    // This is the heart of the law: it holds between any two calls.
     invariant agree(buffer, log, counter, first)
 
     make_call(edit buffer, edit log, counter, first, call)
@@ -82,13 +83,17 @@ fn deliver(
 
   number = counter.lowest + u64((i128(first - counter.lowest) + i128(position)) % range)
   prove number == number_of(position, counter, first)
-  proof if ahead >= 0 {
-    counting_on(moved, ahead, counter, first)
-  } else {
-    counting_on(position, -ahead, counter, first)
+
+  // An item that's behind appears a whole cycle further on, which the bound keeps out of the
+  // window.
+  prove buffer.offset_of(number) == if ahead >= 0 { ahead } else { ahead + range } by {
+    if ahead >= 0 {
+      counting_on(moved, ahead, counter, first)
+    } else {
+      counting_on(position, -ahead, counter, first)
+    }
   }
 
-  prove buffer.offset_of(number) == if ahead >= 0 { ahead } else { ahead + range }
   buffer.insert(number, position) catch _ { return }
   log.accepted.push(position)
 }
@@ -97,9 +102,7 @@ fn count_numbers(events: [Event<Int>]) -> i128 {
   claim result == numbers_covered(events)
 
   var total: i128 = 0
-  for at, event in events {
-    invariant total == numbers_covered(events[..at])
-
+  for event in events {
     total += match event {
       :released(_, _) => 1
       :skipped(span) => i128(span.size())
@@ -206,6 +209,5 @@ proof fn logging_keeps_sequence(
     earlier = events[..events.size - 1]
     logging_keeps_sequence(buffer, logged, earlier, count - last.size(), counter, first)
     counting_on(numbers_covered(logged), count - last.size(), counter, first)
-    prove identical((logged + events)[..logged.size + events.size - 1], logged + earlier)
   }
 }
