@@ -14,7 +14,11 @@ pub fn Counter.of_bits(bits: Int) -> Counter {
   Counter { highest: u64.max_value() >> (64 - bits) }
 }
 
-pub fn Counter.has(self, number: u64) -> Bool { @lowest <= number <= @highest }
+pub fn Counter.has(self, number: u64) -> Bool {
+  claim result == (0 <= number - @lowest < @size())
+
+  @lowest <= number <= @highest
+}
 
 // The largest count that is smaller than half the range. No window may be larger, and a number
 // that is further ahead than this is taken to be behind.
