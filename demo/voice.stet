@@ -1,11 +1,12 @@
 // A voice receiver. It reorders packets, asks for the missing ones, and plays one frame on each
-// tick of the sound card, whether or not that frame has come.
+// tick of the sound card. A frame that's still missing in its turn is given up on.
 import resequencer { Counter, Event, Resequencer }
 
 type Input = packet(u16, Text) | tick | sender_reset(u16)
 
 fn receive(edit buffer: Resequencer<Text>, number: u16, sound: Text) {
-  // Live sound can't wait, so a packet beyond the window pushes the oldest numbers out.
+  // Live sound can't wait, so a packet beyond the window pushes the oldest numbers out. That trusts
+  // its number, so authenticate a real packet first.
   play(buffer.make_room_for(number))
   buffer.insert(number, sound) catch reason {
     Console.print("drop {number}: {reason}")
@@ -17,6 +18,10 @@ fn receive(edit buffer: Resequencer<Text>, number: u16, sound: Text) {
 }
 
 fn tick(edit buffer: Resequencer<Text>) {
+  // With nothing held, the sender may just have paused. Skipping ahead of it would make every
+  // packet that follows late.
+  if buffer.size == 0 { return }
+
   // This moves past exactly one number, which is either released or skipped.
   play(buffer.skip_to(buffer.counter.after(buffer.next, 1)))
 }
@@ -42,6 +47,7 @@ fn main() {
     :packet(0, "hear"),
     :packet(10, "now"),
     :sender_reset(700),
+    :tick,
     :packet(700, "hello"),
   ]
 
