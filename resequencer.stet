@@ -7,7 +7,8 @@
 
 pub module
 
-must not panic
+// Each public function claims that it never panics. Don't replace those with `must not panic`: a
+// user's release checks that line again for their own item type, without our claims, and fails.
 
 import ./counter as counting
 import ./span as spanning
@@ -73,6 +74,7 @@ pub type Resequencer<T: Owned> {
 // Makes an empty buffer that expects `first`. It takes no memory until items arrive.
 pub fn Resequencer.new(first: u64, counter: Counter, window: Size) -> Resequencer<T>
     fails SetupError {
+  claim never panics
   claim succeeds == (counter.lowest <= first <= counter.highest and 0 < 2 * window < counter.size())
   claim if succeeds { result.is_fresh(first, counter, window) }
 
@@ -85,6 +87,7 @@ pub fn Resequencer.new(first: u64, counter: Counter, window: Size) -> Resequence
 // Why an item with this number would be refused now, or none if it would be accepted. Ask before
 // you give up an item that you can't copy, or start work whose result wouldn't fit.
 pub fn Resequencer.refusal(self, number: u64) -> Refusal? {
+  claim never panics
   claim result == @reason_to_refuse(number)
 
   if not @counter.has(number) { return :outside_counter }
@@ -98,6 +101,7 @@ pub fn Resequencer.refusal(self, number: u64) -> Refusal? {
 pub fn Resequencer.insert(edit self, number: u64, take item: T) fails Refusal {
   spec before = old self
 
+  claim never panics
   claim if before.reason_to_refuse(number) is some(reason) {
     fails Refusal(given) and given == reason and identical(self, before)
   } else {
@@ -134,6 +138,7 @@ pub fn Resequencer.insert(edit self, number: u64, take item: T) fails Refusal {
 pub fn Resequencer.pop(edit self) -> (u64, T)? {
   spec before = old self
 
+  claim never panics
   claim if result is some((number, item)) {
     number == before.next and identical(some(item), before.held(0)) and @has_passed(before, 1)
   } else {
@@ -150,6 +155,8 @@ pub fn Resequencer.pop(edit self) -> (u64, T)? {
 
 // Lists the numbers that haven't arrived although a later one has, in sequence order.
 pub fn Resequencer.missing(self) -> List<Span> {
+  claim never panics
+
   // Every missing number is listed, and no other.
   claim every offset in 0..@slots.size {
     if @held(offset) is none {
@@ -194,6 +201,7 @@ pub fn Resequencer.skip_gap(edit self) -> List<Event<T>> {
   spec before = old self
   spec count = numbers_covered(result)
 
+  claim never panics
   claim before.is_account(result, count) and @has_passed(before, count)
   claim every offset in 0..count { not before.is_end_of_gap(offset) }
   claim if any offset in 0..before.slots.size { before.held(offset) is none } {
@@ -219,6 +227,7 @@ pub fn Resequencer.skip_to(edit self, number: u64) -> List<Event<T>> fails Refus
   spec before = old self
   spec count = before.offset_of(number)
 
+  claim never panics
   claim if before.reason_to_refuse(number) is some(reason) and reason is :late | :outside_counter {
     fails Refusal(given) and given == reason and identical(self, before)
   } else {
@@ -235,6 +244,7 @@ pub fn Resequencer.make_room_for(edit self, number: u64) -> List<Event<T>> {
   spec before = old self
   spec count = numbers_covered(result)
 
+  claim never panics
   claim before.is_account(result, count) and @has_passed(before, count)
   claim if before.reason_to_refuse(number) == :beyond_window {
     @reason_to_refuse(number) is none and @offset_of(number) == @window - 1
@@ -253,6 +263,7 @@ pub fn Resequencer.flush(edit self) -> List<Event<T>> {
   spec before = old self
   spec count = before.slots.size
 
+  claim never panics
   claim before.is_account(result, count) and @has_passed(before, count) and @size == 0
 
   @advance(@slots.size)
@@ -263,6 +274,7 @@ pub fn Resequencer.flush(edit self) -> List<Event<T>> {
 pub fn Resequencer.restart(edit self, first: u64) -> List<Event<T>> fails SetupError {
   spec before = old self
 
+  claim never panics
   claim succeeds == (before.counter.lowest <= first <= before.counter.highest)
   claim if fails { identical(self, before) }
   claim if succeeds {
