@@ -19,3 +19,13 @@
    nothing. Every other item is accepted.
 5. The list of gaps has every number that is holding up an item, and no others.
 6. The buffer never keeps more slots than its window, whatever arrives.
+
+## Other rules
+- A refused `skip_to` or `restart` changes nothing.
+- `skip_to(next)`, and `flush` on an empty buffer, do nothing and return no events.
+- After a `flush`, the stream can carry on from `next`. Stragglers from before it are late.
+- `restart` keeps the counter and the window, and doesn't report the numbers between the two streams.
+- `make_room_for` ignores a number that is late or outside the counter. `insert` then gives the reason.
+- A counter needs at least three numbers, since no window fits a smaller one.
+- A counter whose `lowest` is above its `highest`, or a count of bits outside 1 to 64, is the caller's
+  bug, and panics.
