@@ -94,10 +94,19 @@ items are dropped, repeated or reordered, and however often the counter wraps, t
 sender's order, none comes out twice, and every one that was accepted comes out. That assumes that
 no arrival is more than `range - window` behind `next`, or a whole cycle ahead of it.
 
-The proofs are checked for items of type Int, and the buffer never looks inside an item. Your build
-keeps the buffer's run-time checks, so code under `must not panic` can't call it, though code under
-`must only panic explicitly` can.
+Stet proves generic code for one item type at a time. The claims about each call are proved for Int,
+Text, `Int?` and an uncopyable record (tests/importer.stet), and the law about streams for Int.
+`stet prove -v` shows them all, while `--list-claims` names just one for each claim. For your own
+type, they're proved when a claim of yours relies on them. The buffer never looks inside an item.
 
-It's only tested that a gap is split nowhere but at the wrap, that optional and uncopyable items
-work, and that tasks can share a buffer as the batch demo does. Times and memory in bytes were only
-measured. Tests also compare every call with a plain model, and run streams of ten million items.
+Your build keeps the buffer's run-time checks, so code under `must not panic` can't call it, though
+code under `must only panic explicitly` can.
+
+## What's only tested
+- A program that imports the package can be released, with each of those four types of item, and
+  the example above prints what it shows (test/importer.sh).
+- A gap is split nowhere but at the wrap.
+- Tasks can share a buffer as the batch demo does.
+
+Times and memory in bytes were only measured. Tests also compare every call with a plain model, and
+run streams of ten million items.

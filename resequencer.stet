@@ -9,6 +9,7 @@ pub module
 
 // Each public function claims that it never panics. Don't replace those with `must not panic`: a
 // user's release checks that line again for their own item type, without our claims, and fails.
+// test/importer.sh makes such a release.
 
 import ./counter as counting
 import ./span as spanning

@@ -1,0 +1,47 @@
+#!/bin/sh
+# Releases programs that import the package, as its users would. Their release checks generic code
+# again for their own item types, so it can fail although the package's own checks all pass.
+set -eu
+
+package=$PWD
+scratch=$(mktemp -d)
+trap 'rm -rf "$scratch"' EXIT
+
+stet new "$scratch/app" tool empty > /dev/null
+cd "$scratch/app"
+stet add "$package" local/resequencer
+
+# Releases src/main.stet, and compares what it prints with standard input.
+release_and_expect() {
+  cat > "$scratch/expected"
+  stet release
+  out/main > "$scratch/printed"
+  diff "$scratch/expected" "$scratch/printed"
+}
+
+# Prints README.md's block of code in the given language.
+readme_block() {
+  sed -n "/^\`\`\`$1\$/,/^\`\`\`\$/p" "$package/README.md" | grep -v '^```'
+}
+
+echo "README.md's example"
+readme_block stet > src/main.stet
+readme_block text | release_and_expect
+
+echo "Every call, with each kind of item"
+sed 's|^import resequencer|import local/resequencer|' "$package/tests/importer.stet" > src/main.stet
+{
+  for kind in Int Text optional uncopyable; do
+    cat <<END
+$kind: missing [255, 1, 3]
+an item with this number is already held
+got 254
+lost 255
+got 0, lost 1
+got 2
+lost 3, got 4
+lost 5-6, got 7
+END
+  done
+  echo "seat 1"
+} | release_and_expect
