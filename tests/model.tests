@@ -31,72 +31,65 @@ fn Model.pop(edit self) -> (u64, Int)? {
   (@number(@position - 1), item)
 }
 
-fn Model.missing(self) -> List<u64> {
-  var numbers = List<u64>()
-  for position in @position..(@items.keys().max() else @position) {
-    if not @items.has(position) { numbers.push(@number(position)) }
-  }
-
-  numbers
+// A missing number joins the span before it if it's one higher, which it never is at the wrap.
+fn joined(span: Span, number: u64) -> Span? {
+  if i128(span.last) + 1 == i128(number) { Span { first: span.first, last: number } } else { none }
 }
 
-// A number that was moved past, with its item unless it was skipped.
-type Outcome = (u64, Int?)
+fn Model.missing(self) -> List<Span> {
+  var spans = List<Span>()
+  for position in @position..(@items.keys().max() else @position) {
+    if @items.has(position) { continue }
+    number = @number(position)
+    if spans.last() is some(span) and joined(span, number) is some(longer) {
+      spans[spans.size - 1] = longer
+    } else {
+      spans.push(Span { first: number, last: number })
+    }
+  }
 
-fn Model.move_to(edit self, end: Int) -> List<Outcome> {
-  var outcomes = List<Outcome>()
+  spans
+}
+
+fn Model.move_to(edit self, end: Int) -> List<Event<Int>> {
+  var events = List<Event<Int>>()
   while @position < end {
-    outcomes.push((@number(@position), @items.swap_remove(@position)))
+    number = @number(@position)
+    if @items.swap_remove(@position) is some(item) {
+      events.push(:released(number, item))
+    } else if events.last() is some(:skipped(span)) and joined(span, number) is some(longer) {
+      events[events.size - 1] = :skipped(longer)
+    } else {
+      events.push(:skipped(Span { first: number, last: number }))
+    }
+
     @position += 1
   }
 
-  outcomes
+  events
 }
 
-fn Model.skip_gap(edit self) -> List<Outcome> {
+fn Model.skip_gap(edit self) -> List<Event<Int>> {
   var gap = @position
   while @items.has(gap) { gap += 1 }
   @move_to(@items.keys().filter(position => position > gap).min() else @position)
 }
 
-fn Model.skip_to(edit self, number: u64) -> List<Outcome> {
+fn Model.skip_to(edit self, number: u64) -> List<Event<Int>> {
   position = @find(number) else fail Refusal.outside_counter
   if 2 * (position - @position) >= @range { fail Refusal.late }
   @move_to(position)
 }
 
-fn Model.make_room_for(edit self, number: u64) -> List<Outcome> {
+fn Model.make_room_for(edit self, number: u64) -> List<Event<Int>> {
   position = @find(number) else return []
   if 2 * (position - @position) >= @range { return [] }
   @move_to(position + 1 - @window)
 }
 
-fn Model.flush(edit self) -> List<Outcome> {
+fn Model.flush(edit self) -> List<Event<Int>> {
   furthest = @items.keys().max() else return []
   @move_to(furthest + 1)
-}
-
-fn outcomes_of(events: [Event<Int>]) -> List<Outcome> {
-  var outcomes = List<Outcome>()
-  for event in events {
-    match event {
-      :released(number, item) => outcomes.push((number, item))
-      :skipped(span) => for number in span.first..=span.last { outcomes.push((number, none)) }
-    }
-  }
-
-  outcomes
-}
-
-// Lists the numbers in some spans, and checks that no two of the spans could have been one.
-fn numbers_in(spans: [Span]) -> List<u64> {
-  var numbers = List<u64>()
-  for span in spans {
-    if numbers.last() is some(previous) { expect i128(previous) + 1 != i128(span.first) }
-    for number in span.first..=span.last { numbers.push(number) }
-  }
-
-  numbers
 }
 
 // Counters are small, so that most runs wrap. They sit at the bottom or the top of a u64.
@@ -153,25 +146,25 @@ test "the buffer agrees with the model" (setup: Setup, steps: List<Step>) {
         }
       }
       :pop => expect buffer.pop() == model.pop()
-      :skip_gap => expect outcomes_of(buffer.skip_gap()) == model.skip_gap()
+      :skip_gap => expect buffer.skip_gap() == model.skip_gap()
       :skip_to(pick) => {
         number = model.pick(pick)
-        outcomes = model.skip_to(number) catch reason {
+        events = model.skip_to(number) catch reason {
           expect buffer.skip_to(number) fails Refusal(given) and given == reason
           continue
         }
 
-        expect outcomes_of(buffer.skip_to(number)) == outcomes
+        expect buffer.skip_to(number) == events
       }
       :make_room_for(pick) => {
         number = model.pick(pick)
-        expect outcomes_of(buffer.make_room_for(number)) == model.make_room_for(number)
+        expect buffer.make_room_for(number) == model.make_room_for(number)
       }
-      :flush => expect outcomes_of(buffer.flush()) == model.flush()
+      :flush => expect buffer.flush() == model.flush()
       :restart(pick) => {
         first = model.pick(pick)
         if model.find(first) is some(position) {
-          expect outcomes_of(buffer.restart(first)) == model.flush()
+          expect buffer.restart(first) == model.flush()
           model.position = position
         } else {
           expect buffer.restart(first) fails :first_outside_counter
@@ -181,6 +174,6 @@ test "the buffer agrees with the model" (setup: Setup, steps: List<Step>) {
 
     expect buffer.next == model.number(model.position)
     expect buffer.size == model.items.size
-    expect numbers_in(buffer.missing()) == model.missing()
+    expect buffer.missing() == model.missing()
   }
 }
