@@ -87,6 +87,7 @@ For any counter, window and state of the buffer:
 - An item is accepted exactly when its number is in the window and isn't held already. Otherwise
   the reason is the right one, and nothing changes.
 - `missing` lists exactly the numbers that are absent before the furthest item, in order, once each.
+- In the list that one call returns, a gap is split nowhere but at the wrap.
 - The buffer never has more slots than its window, and no call on it panics while memory lasts.
 
 For a whole stream, from `new` to a last `flush` with no `restart` between (proved.stet): however
@@ -105,7 +106,6 @@ code under `must only panic explicitly` can.
 ## What's only tested
 - A program that imports the package can be released, with each of those four types of item, and
   the example above prints what it shows (test/importer.sh).
-- A gap is split nowhere but at the wrap.
 - Tasks can share a buffer as the batch demo does.
 
 Times and memory in bytes were only measured. Tests also compare every call with a plain model, and

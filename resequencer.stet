@@ -170,6 +170,9 @@ pub fn Resequencer.missing(self) -> List<Span> {
   // The spans are in order and don't overlap.
   claim every i in 1..result.size { @offset_of(result[i - 1].last) < @offset_of(result[i].first) }
 
+  // A gap is split nowhere but at the wrap.
+  claim every span in result { not @is_inside_span(@offset_of(span.first)) }
+
   var spans = List<Span>(), offset = 0
   while offset < @slots.size {
     invariant 0 <= offset <= @slots.size
@@ -180,6 +183,8 @@ pub fn Resequencer.missing(self) -> List<Span> {
     }
 
     invariant every span in spans { @is_gap(span, offset) }
+    invariant every span in spans { not @is_inside_span(@offset_of(span.first)) }
+    invariant offset == @slots.size or not @is_inside_span(offset)
     invariant every i in 1..spans.size {
       @offset_of(spans[i - 1].last) < @offset_of(spans[i].first)
     }
@@ -300,6 +305,7 @@ fn Resequencer.advance(edit self, count: Int) -> List<Event<T>> {
   while done < count {
     invariant 0 <= done <= count and @has_passed(before, done)
     invariant before.is_account(events, done)
+    invariant done == count or not before.is_inside_span(done)
 
     if @pop() is some((number, item)) {
       events.push(:released(number, item))
@@ -317,11 +323,13 @@ fn Resequencer.advance(edit self, count: Int) -> List<Event<T>> {
 // Moves past a run of missing numbers. It stops at an item, at the wrap or after `limit` numbers.
 fn Resequencer.skip(edit self, limit: Int) -> Span {
   spec before = old self
+  spec count = result.last - result.first + 1
 
   proved require 1 <= limit <= @counter.max_window() and @held(0) is none
 
   claim result.first == before.next and before.is_gap(result, limit)
-  claim @has_passed(before, result.last - result.first + 1)
+  claim @has_passed(before, count)
+  claim count == limit or not before.is_inside_span(count)
 
   // With nothing held there are no slots to look at, so a jump of any length takes one step.
   span = if @slots.is_empty() {
@@ -348,9 +356,12 @@ fn Resequencer.skip(edit self, limit: Int) -> Span {
 // The run of missing numbers that starts at an offset. It stops at an item, at the wrap or at
 // `end`.
 fn Resequencer.gap_at(self, offset: Size, end: Size) -> Span {
+  spec stop = offset + result.last - result.first + 1
+
   proved require offset < end <= @slots.size and @held(offset) is none
 
   claim result.first == @number_at(offset) and @is_gap(result, end)
+  claim stop == end or not @is_inside_span(stop)
 
   first = @counter.after(@next, u64(offset))
   var last = first, at = offset + 1
@@ -398,6 +409,15 @@ pub spec fn Resequencer.is_gap(self, span: Span, end: Int) -> Bool {
     and every offset in start..stop { @held(offset) is none }
 }
 
+// This number and the one before it are both missing, with no wrap between them. So they belong in
+// the same span.
+pub spec fn Resequencer.is_inside_span(self, offset: Int) -> Bool {
+  offset > 0
+    and @held(offset - 1) is none
+    and @held(offset) is none
+    and @number_at(offset) != @counter.lowest
+}
+
 // An item is held at this offset, and the number before it is missing.
 pub spec fn Resequencer.is_end_of_gap(self, offset: Int) -> Bool {
   offset > 0 and @held(offset - 1) is none and @held(offset) is not none
@@ -415,7 +435,8 @@ pub spec fn numbers_covered<T: Owned>(events: [Event<T>]) -> Int {
 }
 
 // The events name each of the next `count` numbers once, in order. A number is released, with its
-// own item, if one is held for it. Otherwise it's skipped.
+// own item, if one is held for it. Otherwise it's skipped, and a gap is split nowhere but at
+// the wrap.
 pub spec fn Resequencer.is_account(self, events: [Event<T>], count: Int) -> Bool {
   claim if result { count == numbers_covered(events) }
 
@@ -423,7 +444,8 @@ pub spec fn Resequencer.is_account(self, events: [Event<T>], count: Int) -> Bool
   start = count - last.size()
   @is_account(events[..events.size - 1], start) and match last {
     :released(number, item) => number == @number_at(start) and identical(some(item), @held(start))
-    :skipped(span) => span.first == @number_at(start) and @is_gap(span, count)
+    :skipped(span) =>
+      span.first == @number_at(start) and @is_gap(span, count) and not @is_inside_span(start)
   }
 }
 
