@@ -91,9 +91,15 @@ For any counter, window and state of the buffer:
 - The buffer never has more slots than its window, and no call on it panics while memory lasts.
 
 For a whole stream, from `new` to a last `flush` with no `restart` between (proved.stet): however
-items are dropped, repeated or reordered, and however often the counter wraps, they come out in the
-sender's order, none comes out twice, and every one that was accepted comes out. That assumes that
-no arrival is more than `range - window` behind `next`, or a whole cycle ahead of it.
+items are dropped, repeated or reordered, and however often the counter wraps, the buffer does just
+what one whose numbers never wrapped would do.
+- With valid settings, the run neither fails nor panics.
+- An arrival is accepted exactly when it's in the window and wasn't accepted before.
+- The items that were accepted come out, once each and in the sender's order, and nothing else does.
+- Every other number that it moved past is reported as skipped, and it moves only as far as it's told.
+
+That assumes that no arrival is more than `range - window` behind `next`, or a whole cycle ahead of
+it.
 
 Stet proves generic code for one item type at a time. The claims about each call are proved for Int,
 Text, `Int?` and an uncopyable record (tests/importer.stet), and the law about streams for Int.

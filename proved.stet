@@ -2,8 +2,11 @@
 //
 // The sender's items are their own positions in the stream: 0, 1, 2 and so on, which never wrap.
 // The buffer only sees their numbers, which do. The network may drop, repeat and reorder them, and
-// the receiver may make any calls in between.
+// the receiver may make any calls in between. The law says that if no arrival is delayed too long,
+// the buffer does just what an ideal one would, which sees the positions themselves.
 import ./resequencer { Counter, Event, Resequencer, numbers_covered }
+
+pub data Setup { first: u64, counter: Counter, window: Size }
 
 pub type Call = arrive(Size) | pop | skip_gap | skip_to(u64) | make_room_for(u64) | flush
 
@@ -11,44 +14,173 @@ pub type Call = arrive(Size) | pop | skip_gap | skip_to(u64) | make_room_for(u64
 pub data Log { accepted: List<Int>, events: List<Event<Int>> }
 
 // Makes the calls on a new buffer, and then flushes it.
-pub fn run_stream(first: u64, counter: Counter, window: Size, calls: [Call]) -> Log {
-  claim if succeeds { is_in_sequence(result.events, counter, first) }
+pub fn run_stream(setup: Setup, calls: [Call]) -> Log {
+  claim never panics
+  claim succeeds == setup.is_valid()
+  claim if succeeds and is_timely(setup, calls) { is_right(result, setup, calls) }
 
-  // No item that was accepted is lost.
-  claim if succeeds {
-    every position in result.accepted { is_released(result.events, position) }
-  }
-
-  var buffer = Resequencer<Int>.new(first, counter, window)
+  var buffer = Resequencer<Int>.new(setup.first, setup.counter, setup.window)
   var log = Log { accepted: [], events: [] }
-  for call in calls {
+  for at, call in calls {
     // This is the heart of the law: it holds between any two calls.
-    invariant agree(buffer, log, counter, first)
+    invariant if is_timely(setup, calls[..at]) {
+      agree(buffer, log, setup, ideal_after(setup, calls[..at]))
+    }
 
-    make_call(edit buffer, edit log, counter, first, call)
+    make_call(edit buffer, edit log, setup, call, proof_only(ideal_after(setup, calls[..at])))
   }
 
-  spec before = buffer
-  events = buffer.flush()
-  record(edit log, events, proof_only(before), buffer, counter, first)
+  make_call(edit buffer, edit log, setup, :flush, proof_only(ideal_after(setup, calls)))
   log
 }
+
+// What the law says of a stream that has ended.
+spec fn is_right(log: Log, setup: Setup, calls: [Call]) -> Bool {
+  ideal = ideal_after(setup, calls).flush()
+  is_in_sequence(log.events, setup)
+    and numbers_covered(log.events) == ideal.next
+    and log.accepted == ideal.accepted
+    and (every position in log.accepted { is_released(log.events, position) })
+    and only_releases(log.events, log.accepted)
+}
+
+// What the law assumes: every arrival keeps to the bound that README.md gives.
+spec fn is_timely(setup: Setup, calls: [Call]) -> Bool {
+  last = calls.last() else return true
+  earlier = calls[..calls.size - 1]
+  is_timely(setup, earlier) and is_in_time(setup, last, ideal_after(setup, earlier).next)
+}
+
+spec fn is_in_time(setup: Setup, call: Call, next: Int) -> Bool {
+  range = setup.counter.size()
+  match call {
+    :arrive(position) => next - position <= range - setup.window and position - next < range
+    :pop | :skip_gap | :skip_to(_) | :make_room_for(_) | :flush => true
+  }
+}
+
+spec fn Setup.is_valid(self) -> Bool {
+  @counter.lowest <= @first <= @counter.highest and 0 < 2 * @window < @counter.size()
+}
+
+// The number that the sender gives to a position, with an actual modulus.
+spec fn Setup.number_of(self, position: Int) -> Int {
+  @counter.lowest + (@first - @counter.lowest + position) % @counter.size()
+}
+
+// The events name positions 0, 1, 2 and so on, each once, by its own number. Whatever is released
+// in a position's turn is that position's item, so items come out in order and none comes out
+// twice.
+spec fn is_in_sequence(events: [Event<Int>], setup: Setup) -> Bool {
+  last = events.last() else return true
+  earlier = events[..events.size - 1]
+  position = numbers_covered(earlier)
+  is_in_sequence(earlier, setup) and match last {
+    :released(number, item) => number == setup.number_of(position) and item == position
+    :skipped(span) => span.first == setup.number_of(position) and span.last <= setup.counter.highest
+  }
+}
+
+spec fn is_released(events: [Event<Int>], position: Int) -> Bool {
+  any event in events { event is :released(_, item) and item == position }
+}
+
+spec fn only_releases(events: [Event<Int>], positions: [Int]) -> Bool {
+  every event in events {
+    if event is :released(_, item) { positions.has(item) }
+  }
+}
+
+// The ideal buffer. It knows the position that it expects next, and all that it ever accepted.
+spec data Ideal { next: Int, accepted: List<Int> }
+
+spec fn ideal_after(setup: Setup, calls: [Call]) -> Ideal {
+  last = calls.last() else return Ideal { next: 0, accepted: [] }
+  ideal_after(setup, calls[..calls.size - 1]).after(setup, last)
+}
+
+spec fn Ideal.after(self, setup: Setup, call: Call) -> Ideal {
+  match call {
+    :arrive(position) => @offer(setup, position)
+    :pop => if @accepted.has(@next) { @move_to(@next + 1) } else { self }
+    :skip_gap => @skip_gap()
+    :skip_to(number) => @move_to(@position_of(setup, number))
+    :make_room_for(number) => @move_to(@position_of(setup, number) + 1 - setup.window)
+    :flush => @flush()
+  }
+}
+
+spec fn Ideal.offer(self, setup: Setup, position: Int) -> Ideal {
+  is_wanted = @next <= position < @next + setup.window and not @accepted.has(position)
+  if is_wanted { Ideal { next: @next, accepted: @accepted + [position] } } else { self }
+}
+
+spec fn Ideal.skip_gap(self) -> Ideal { @move_to(earliest(@gap_ends()) else @next) }
+
+// The items that are waiting directly behind a gap.
+spec fn Ideal.gap_ends(self) -> [Int] {
+  @accepted.filter(position => position > @next and not @accepted.has(position - 1))
+}
+
+spec fn Ideal.flush(self) -> Ideal { @move_to(end_of(@accepted)) }
+
+// It never moves back.
+spec fn Ideal.move_to(self, position: Int) -> Ideal {
+  Ideal { next: max(@next, position), accepted: @accepted }
+}
+
+// The position that a receiver means by a number. If no position less than half a cycle ahead has
+// that number, it's `next`, so that the call does nothing.
+spec fn Ideal.position_of(self, setup: Setup, number: Int) -> Int {
+  difference = number - setup.number_of(@next)
+  ahead = if difference >= 0 { difference } else { difference + setup.counter.size() }
+  is_ahead =
+    setup.counter.lowest <= number <= setup.counter.highest and 2 * ahead < setup.counter.size()
+  if is_ahead { @next + ahead } else { @next }
+}
+
+spec fn earliest(positions: [Int]) -> Int? {
+  claim if result is some(found) {
+    positions.has(found) and every position in positions { found <= position }
+  } else {
+    positions.size == 0
+  }
+
+  last = positions.last() else return none
+  min(earliest(positions[..positions.size - 1]) else last, last)
+}
+
+// The position just after the furthest of these.
+spec fn end_of(positions: [Int]) -> Int {
+  claim every position in positions { position < result }
+  claim result == 0 or positions.has(result - 1)
+
+  last = positions.last() else return 0
+  max(end_of(positions[..positions.size - 1]), last + 1)
+}
+
+// The rest makes the real calls, and proves the law.
 
 fn make_call(
   edit buffer: Resequencer<Int>,
   edit log: Log,
-  counter: Counter,
-  first: u64,
+  setup: Setup,
   call: Call,
+  ideal: ProofOnly<Ideal>,
 ) {
-  proved require agree(buffer, log, counter, first)
+  spec agreed = agree(old buffer, old log, setup, ideal)
 
-  claim agree(buffer, log, counter, first)
+  proved require setup.is_valid()
+
+  claim never panics
+  claim if agreed and is_in_time(setup, call, ideal.next) {
+    agree(buffer, log, setup, ideal.after(setup, call))
+  }
 
   spec before = buffer
   events: List<Event<Int>> = match call {
     :arrive(position) => {
-      deliver(edit buffer, edit log, counter, first, position)
+      deliver(edit buffer, edit log, setup, position, ideal)
       return
     }
     :pop => {
@@ -61,55 +193,51 @@ fn make_call(
     :flush => buffer.flush()
   }
 
-  record(edit log, events, proof_only(before), buffer, counter, first)
+  spec end = ideal.next + numbers_covered(events)
+  prove if agreed and call is :pop { ideal.after(setup, call).next == end }
+  prove if agreed and call is :skip_to(_) { ideal.after(setup, call).next == end }
+  prove if agreed and call is :make_room_for(_) { ideal.after(setup, call).next == end }
+  prove if agreed and call is :flush { ideal.after(setup, call).next == end }
+  proof if agreed and call is :skip_gap {
+    first_gaps_agree(before, setup, ideal, numbers_covered(events))
+  }
+
+  record(edit log, events, proof_only(before), buffer, setup, ideal)
 }
 
-// Offers the buffer the item at a position, unless it's outside the bound that callers must keep.
+// Offers the buffer the item at a position.
 fn deliver(
   edit buffer: Resequencer<Int>,
   edit log: Log,
-  counter: Counter,
-  first: u64,
+  setup: Setup,
   position: Size,
+  ideal: ProofOnly<Ideal>,
 ) {
-  proved require agree(buffer, log, counter, first)
+  spec agreed = agree(old buffer, old log, setup, ideal)
 
-  claim agree(buffer, log, counter, first)
+  proved require setup.is_valid()
 
-  range = i128(counter.highest - counter.lowest) + 1
-  moved = count_numbers(log.events)
-  ahead = i128(position) - moved
-  if not (i128(buffer.window) - range <= ahead < range) { return }
+  claim never panics
+  claim if agreed and is_in_time(setup, :arrive(position), ideal.next) {
+    agree(buffer, log, setup, ideal.offer(setup, position))
+  }
 
-  number = counter.lowest + u64((i128(first - counter.lowest) + i128(position)) % range)
-  prove number == number_of(position, counter, first)
-
-  // An item that's behind appears a whole cycle further on, which the bound keeps out of the
-  // window.
-  prove buffer.offset_of(number) == if ahead >= 0 { ahead } else { ahead + range } by {
-    if ahead >= 0 {
-      counting_on(moved, ahead, counter, first)
-    } else {
-      counting_on(position, -ahead, counter, first)
-    }
+  number = setup.number_for(position)
+  proof if agreed and is_in_time(setup, :arrive(position), ideal.next) {
+    offset_of_position(buffer, setup, ideal.next, position)
   }
 
   buffer.insert(number, position) catch _ { return }
   log.accepted.push(position)
 }
 
-fn count_numbers(events: [Event<Int>]) -> i128 {
-  claim result == numbers_covered(events)
+fn Setup.number_for(self, position: Size) -> u64 {
+  proved require @is_valid()
 
-  var total: i128 = 0
-  for event in events {
-    total += match event {
-      :released(_, _) => 1
-      :skipped(span) => i128(span.size())
-    }
-  }
+  claim result == @number_of(position)
 
-  total
+  range = i128(@counter.highest - @counter.lowest) + 1
+  @counter.lowest + u64((i128(@first - @counter.lowest) + i128(position)) % range)
 }
 
 // Logs the events of a call that changed the buffer from `before` to `after`.
@@ -118,75 +246,85 @@ fn record(
   events: [Event<Int>],
   before: ProofOnly<Resequencer<Int>>,
   after: Resequencer<Int>,
-  counter: Counter,
-  first: u64,
+  setup: Setup,
+  ideal: ProofOnly<Ideal>,
 ) {
   spec count = numbers_covered(events)
+  spec agreed = agree(before, old log, setup, ideal)
 
-  proved require agree(before, log, counter, first)
   proved require before.is_account(events, count) and after.has_passed(before, count)
-  proved require count <= counter.size()
+  proved require count <= before.counter.size()
 
-  claim agree(after, log, counter, first)
+  claim if agreed { agree(after, log, setup, ideal.move_to(ideal.next + count)) }
 
-  proof logging_keeps_sequence(before, log.events, events, count, counter, first)
-  proof counting_on(numbers_covered(log.events), count, counter, first)
+  proof if agreed {
+    logging_keeps_sequence(before, log.events, events, count, setup, ideal)
+    counting_on(ideal.next, count, setup)
+  }
+
   log.events.extend(events)
 }
 
-// The number that the sender gives to a position, with an actual modulus.
-spec fn number_of(position: Int, counter: Counter, first: u64) -> Int {
-  counter.lowest + (first - counter.lowest + position) % counter.size()
-}
-
-// The events name positions 0, 1, 2 and so on, each once, by its own number. Whatever is released
-// in a position's turn is that position's item, so items come out in order and none comes out
-// twice.
-spec fn is_in_sequence(events: [Event<Int>], counter: Counter, first: u64) -> Bool {
-  last = events.last() else return true
-  earlier = events[..events.size - 1]
-  position = numbers_covered(earlier)
-  is_in_sequence(earlier, counter, first) and match last {
-    :released(number, item) => number == number_of(position, counter, first) and item == position
-    :skipped(span) =>
-      span.first == number_of(position, counter, first) and span.last <= counter.highest
-  }
-}
-
-spec fn is_released(events: [Event<Int>], position: Int) -> Bool {
-  any event in events { event is :released(_, item) and item == position }
-}
-
-// The buffer stands just after the events, and each item that it holds is at its own position.
-spec fn follows(
-  buffer: Resequencer<Int>,
-  events: [Event<Int>],
-  counter: Counter,
-  first: u64,
-) -> Bool {
-  moved = numbers_covered(events)
-  counter.has(first)
-    and buffer.counter == counter
-    and buffer.next == number_of(moved, counter, first)
-    and is_in_sequence(events, counter, first)
-    and every offset: Int {
-      if buffer.held(offset) is some(item) { item == moved + offset }
+// The buffer stands where the ideal one does, and holds the same items.
+spec fn mirrors(buffer: Resequencer<Int>, setup: Setup, ideal: Ideal) -> Bool {
+  setup.is_valid()
+    and buffer.counter == setup.counter
+    and buffer.window == setup.window
+    and ideal.next >= 0
+    and buffer.next == setup.number_of(ideal.next)
+    and (every offset: Int {
+      if buffer.held(offset) is some(item) {
+        item == ideal.next + offset and ideal.accepted.has(item)
+      }
+    })
+    and every position in ideal.accepted {
+      position < ideal.next or buffer.held(position - ideal.next) is not none
     }
 }
 
-// That, and each item that was accepted has been released or is still held.
-spec fn agree(buffer: Resequencer<Int>, log: Log, counter: Counter, first: u64) -> Bool {
-  follows(buffer, log.events, counter, first) and every position in log.accepted {
-    is_released(log.events, position)
-      or buffer.held(position - numbers_covered(log.events)) is not none
-  }
+// That, and the log accounts for every position that they've moved past.
+spec fn agree(buffer: Resequencer<Int>, log: Log, setup: Setup, ideal: Ideal) -> Bool {
+  mirrors(buffer, setup, ideal)
+    and is_in_sequence(log.events, setup)
+    and numbers_covered(log.events) == ideal.next
+    and log.accepted == ideal.accepted
+    and only_releases(log.events, ideal.accepted)
+    and every position in ideal.accepted {
+      position >= ideal.next or is_released(log.events, position)
+    }
 }
 
-proof fn counting_on(position: Int, steps: Int, counter: Counter, first: u64) {
-  require counter.has(first), position >= 0, 0 <= steps <= counter.size()
+proof fn counting_on(position: Int, steps: Int, setup: Setup) {
+  require setup.is_valid(), position >= 0, 0 <= steps <= setup.counter.size()
 
-  claim counter.number_after(number_of(position, counter, first), steps)
-    == number_of(position + steps, counter, first)
+  claim setup.counter.number_after(setup.number_of(position), steps)
+    == setup.number_of(position + steps)
+}
+
+// An item that's behind appears a whole cycle further on. This is why its delay has to be bounded.
+proof fn offset_of_position(buffer: Resequencer<Int>, setup: Setup, next: Int, position: Int) {
+  spec ahead = position - next
+  spec range = setup.counter.size()
+
+  require setup.is_valid(), buffer.counter == setup.counter, buffer.next == setup.number_of(next)
+  require next >= 0, position >= 0, -range <= ahead < range
+
+  claim buffer.offset_of(setup.number_of(position))
+    == if ahead >= 0 { ahead } else { ahead + range }
+
+  if ahead >= 0 { counting_on(next, ahead, setup) } else { counting_on(position, -ahead, setup) }
+}
+
+proof fn first_gaps_agree(buffer: Resequencer<Int>, setup: Setup, ideal: Ideal, count: Int) {
+  require mirrors(buffer, setup, ideal)
+  require every offset in 0..count { not buffer.is_end_of_gap(offset) }
+  require buffer.is_end_of_gap(count)
+    or (count == 0 and every offset: Int { not buffer.is_end_of_gap(offset) })
+
+  claim ideal.skip_gap().next == ideal.next + count
+
+  prove every position in ideal.gap_ends() { buffer.is_end_of_gap(position - ideal.next) }
+  prove if buffer.is_end_of_gap(count) { ideal.gap_ends().has(ideal.next + count) }
 }
 
 proof fn logging_keeps_sequence(
@@ -194,20 +332,22 @@ proof fn logging_keeps_sequence(
   logged: [Event<Int>],
   events: [Event<Int>],
   count: Int,
-  counter: Counter,
-  first: u64,
+  setup: Setup,
+  ideal: Ideal,
 ) {
-  require follows(buffer, logged, counter, first)
-  require buffer.is_account(events, count), count <= counter.size()
+  require mirrors(buffer, setup, ideal)
+  require is_in_sequence(logged, setup), numbers_covered(logged) == ideal.next
+  require buffer.is_account(events, count), count <= setup.counter.size()
 
-  claim is_in_sequence(logged + events, counter, first)
+  claim is_in_sequence(logged + events, setup)
+  claim only_releases(events, ideal.accepted)
   claim every offset in 0..count {
     if buffer.held(offset) is some(item) { is_released(events, item) }
   }
 
   if events.last() is some(last) {
     earlier = events[..events.size - 1]
-    logging_keeps_sequence(buffer, logged, earlier, count - last.size(), counter, first)
-    counting_on(numbers_covered(logged), count - last.size(), counter, first)
+    logging_keeps_sequence(buffer, logged, earlier, count - last.size(), setup, ideal)
+    counting_on(ideal.next, count - last.size(), setup)
   }
 }

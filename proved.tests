@@ -1,4 +1,3 @@
-// The law would also hold of a run that delivered nothing, so this shows that runs do.
 test "a stream goes round its counter, and keeps its order" {
   calls: List<Call> = [
     :arrive(1),
@@ -12,8 +11,17 @@ test "a stream goes round its counter, and keeps its order" {
     :arrive(5),
   ]
 
-  log = run_stream(4, Counter { highest: 4 }, 2, calls)
+  log = run_stream(Setup { first: 4, counter: Counter { highest: 4 }, window: 2 }, calls)
   expect log.accepted == [1, 0, 3, 5]
   expect "{log.events}"
     == "[released(4, 0), released(0, 1), skipped(1), released(2, 3), skipped(3), released(4, 5)]"
+}
+
+test "the law's bound on delay can't be any looser" {
+  setup = Setup { first: 0, counter: Counter { highest: 9 }, window: 3 }
+  expect run_stream(setup, [:skip_to(4), :skip_to(7), :arrive(0)]).accepted == []
+
+  // One later, it comes out in the turn of position 10.
+  log = run_stream(setup, [:skip_to(4), :skip_to(8), :arrive(0)])
+  expect log.events.last() == :released(0, 0)
 }
