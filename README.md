@@ -99,7 +99,8 @@ what one whose numbers never wrapped would do.
 - Every other number that it moved past is reported as skipped, and it moves only as far as it's told.
 
 That assumes that no arrival is more than `range - window` behind `next`, or a whole cycle ahead of
-it.
+it. One that's passed to `make_room_for` may be at most half the range behind. Tests show that
+neither bound on delay could be any looser.
 
 Stet proves generic code for one item type at a time. The claims about each call are proved for Int,
 Text, `Int?` and an uncopyable record (tests/importer.stet), and the law about streams for Int.

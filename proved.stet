@@ -8,7 +8,16 @@ import ./resequencer { Counter, Event, Resequencer, numbers_covered }
 
 pub data Setup { first: u64, counter: Counter, window: Size }
 
-pub type Call = arrive(Size) | pop | skip_gap | skip_to(u64) | make_room_for(u64) | flush
+// An arrival names its position. With `push_in`, the receiver passes the arrival's number to
+// `make_room_for` before it inserts the item. The other calls take any number that it likes.
+pub type Call =
+  | arrive(Size)
+  | push_in(Size)
+  | pop
+  | skip_gap
+  | skip_to(u64)
+  | make_room_for(u64)
+  | flush
 
 // The positions that the buffer accepted, and all that came out of it.
 pub data Log { accepted: List<Int>, events: List<Event<Int>> }
@@ -55,6 +64,7 @@ spec fn is_in_time(setup: Setup, call: Call, next: Int) -> Bool {
   range = setup.counter.size()
   match call {
     :arrive(position) => next - position <= range - setup.window and position - next < range
+    :push_in(position) => 2 * (next - position) <= range and position - next < range
     :pop | :skip_gap | :skip_to(_) | :make_room_for(_) | :flush => true
   }
 }
@@ -102,10 +112,11 @@ spec fn ideal_after(setup: Setup, calls: [Call]) -> Ideal {
 spec fn Ideal.after(self, setup: Setup, call: Call) -> Ideal {
   match call {
     :arrive(position) => @offer(setup, position)
+    :push_in(position) => @make_room_for(setup, position).offer(setup, position)
     :pop => if @accepted.has(@next) { @move_to(@next + 1) } else { self }
     :skip_gap => @skip_gap()
     :skip_to(number) => @move_to(@position_of(setup, number))
-    :make_room_for(number) => @move_to(@position_of(setup, number) + 1 - setup.window)
+    :make_room_for(number) => @make_room_for(setup, @position_of(setup, number))
     :flush => @flush()
   }
 }
@@ -113,6 +124,12 @@ spec fn Ideal.after(self, setup: Setup, call: Call) -> Ideal {
 spec fn Ideal.offer(self, setup: Setup, position: Int) -> Ideal {
   is_wanted = @next <= position < @next + setup.window and not @accepted.has(position)
   if is_wanted { Ideal { next: @next, accepted: @accepted + [position] } } else { self }
+}
+
+// A position that's half a cycle or more ahead is ignored, as README.md warns.
+spec fn Ideal.make_room_for(self, setup: Setup, position: Int) -> Ideal {
+  is_too_far = 2 * (position - @next) >= setup.counter.size()
+  if is_too_far { self } else { @move_to(position + 1 - setup.window) }
 }
 
 spec fn Ideal.skip_gap(self) -> Ideal { @move_to(earliest(@gap_ends()) else @next) }
@@ -183,6 +200,10 @@ fn make_call(
       deliver(edit buffer, edit log, setup, position, ideal)
       return
     }
+    :push_in(position) => {
+      push_in(edit buffer, edit log, setup, position, ideal)
+      return
+    }
     :pop => {
       (number, item) = buffer.pop() else return
       [:released(number, item)]
@@ -229,6 +250,31 @@ fn deliver(
 
   buffer.insert(number, position) catch _ { return }
   log.accepted.push(position)
+}
+
+// Makes room for the item at a position, and then offers it.
+fn push_in(
+  edit buffer: Resequencer<Int>,
+  edit log: Log,
+  setup: Setup,
+  position: Size,
+  ideal: ProofOnly<Ideal>,
+) {
+  spec before = old buffer
+  spec applies =
+    agree(before, old log, setup, ideal) and is_in_time(setup, :push_in(position), ideal.next)
+  spec with_room = ideal.make_room_for(setup, position)
+
+  proved require setup.is_valid()
+
+  claim never panics
+  claim if applies { agree(buffer, log, setup, with_room.offer(setup, position)) }
+
+  proof if applies { offset_of_position(buffer, setup, ideal.next, position) }
+  events = buffer.make_room_for(setup.number_for(position))
+  prove if applies { with_room.next == ideal.next + numbers_covered(events) }
+  record(edit log, events, proof_only(before), buffer, setup, ideal)
+  deliver(edit buffer, edit log, setup, position, proof_only(with_room))
 }
 
 fn Setup.number_for(self, position: Size) -> u64 {

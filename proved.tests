@@ -25,3 +25,13 @@ test "the law's bound on delay can't be any looser" {
   log = run_stream(setup, [:skip_to(4), :skip_to(8), :arrive(0)])
   expect log.events.last() == :released(0, 0)
 }
+
+test "the law's bound for arrivals that make room can't be any looser" {
+  setup = Setup { first: 0, counter: Counter { highest: each(9, 10) }, window: 3 }
+  in_time = run_stream(setup, [:skip_to(4), :skip_to(5), :push_in(0)])
+  expect in_time.accepted == [] and "{in_time.events}" == "[skipped(0-3), skipped(4)]"
+
+  // One later, it's taken for a new item, and numbers that were never sent are given up for it.
+  too_late = run_stream(setup, [:skip_to(4), :skip_to(6), :push_in(0)])
+  expect too_late.accepted == [0] and too_late.events.last() == :released(0, 0)
+}
