@@ -90,7 +90,7 @@ For any counter, window and state of the buffer:
 - In the list that one call returns, a gap is split nowhere but at the wrap.
 - The buffer never has more slots than its window, and no call on it panics while memory lasts.
 
-For a whole stream, from `new` to a last `flush` with no `restart` between (proved.stet): however
+For whole streams, from `new` to a last `flush` with a `restart` between each two (proved.stet): however
 items are dropped, repeated or reordered, and however often the counter wraps, the buffer does just
 what one whose numbers never wrapped would do.
 - With valid settings, the run neither fails nor panics.
@@ -100,7 +100,8 @@ what one whose numbers never wrapped would do.
 
 That assumes that no arrival is more than `range - window` behind `next`, or a whole cycle ahead of
 it. One that's passed to `make_room_for` may be at most half the range behind. Tests show that
-neither bound on delay could be any looser.
+neither bound on delay could be any looser. It also assumes that nothing from one stream arrives
+during the next.
 
 Stet proves generic code for one item type at a time. The claims about each call are proved for Int,
 Text, `Int?` and an uncopyable record (tests/importer.stet), and the law about streams for Int.

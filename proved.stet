@@ -6,7 +6,14 @@
 // the buffer does just what an ideal one would, which sees the positions themselves.
 import ./resequencer { Counter, Event, Resequencer, numbers_covered }
 
+// A stream's first number, and all that the receiver does until it ends.
+pub data Stream { first: u64, calls: List<Call> }
+
 pub data Setup { first: u64, counter: Counter, window: Size }
+
+fn Stream.setup(self, counter: Counter, window: Size) -> Setup {
+  Setup { first: @first, counter, window }
+}
 
 // An arrival names its position. With `push_in`, the receiver passes the arrival's number to
 // `make_room_for` before it inserts the item. The other calls take any number that it likes.
@@ -22,25 +29,39 @@ pub type Call =
 // The positions that the buffer accepted, and all that came out of it.
 pub data Log { accepted: List<Int>, events: List<Event<Int>> }
 
-// Makes the calls on a new buffer, and then flushes it.
-pub fn run_stream(setup: Setup, calls: [Call]) -> Log {
+// Runs the streams through one buffer, with a `restart` between each two and a `flush` at the end.
+pub fn run_streams(counter: Counter, window: Size, streams: [Stream]) -> List<Log> {
+  require streams.size > 0
+
   claim never panics
-  claim succeeds == setup.is_valid()
-  claim if succeeds and is_timely(setup, calls) { is_right(result, setup, calls) }
+  claim succeeds == every stream in streams { stream.setup(counter, window).is_valid() }
 
-  var buffer = Resequencer<Int>.new(setup.first, setup.counter, setup.window)
-  var log = Log { accepted: [], events: [] }
-  for at, call in calls {
-    // This is the heart of the law: it holds between any two calls.
-    invariant if is_timely(setup, calls[..at]) {
-      agree(buffer, log, setup, ideal_after(setup, calls[..at]))
+  // The law holds of each stream, even if an earlier one broke the bound on delay.
+  claim if succeeds {
+    result.size == streams.size and every at, log in result {
+      keeps_law(log, streams[at].setup(counter, window), streams[at].calls)
     }
-
-    make_call(edit buffer, edit log, setup, call, proof_only(ideal_after(setup, calls[..at])))
   }
 
-  make_call(edit buffer, edit log, setup, :flush, proof_only(ideal_after(setup, calls)))
-  log
+  var buffer = Resequencer<Int>.new(streams[0].first, counter, window)
+  var logs = List<Log>()
+  for at, stream in streams {
+    invariant logs.size == at
+    invariant if at < streams.size { buffer.is_fresh(streams[at].first, counter, window) }
+    invariant every done, log in logs {
+      streams[done].setup(counter, window).is_valid()
+        and keeps_law(log, streams[done].setup(counter, window), streams[done].calls)
+    }
+
+    next_first = streams.get(at + 1)?.first
+    logs.push(run_stream(edit buffer, stream.setup(counter, window), stream.calls, next_first))
+  }
+
+  logs
+}
+
+spec fn keeps_law(log: Log, setup: Setup, calls: [Call]) -> Bool {
+  if is_timely(setup, calls) { is_right(log, setup, calls) }
 }
 
 // What the law says of a stream that has ended.
@@ -178,6 +199,37 @@ spec fn end_of(positions: [Int]) -> Int {
 
 // The rest makes the real calls, and proves the law.
 
+// Makes the calls. Then it restarts the buffer if another stream follows, and flushes it if not.
+fn run_stream(edit buffer: Resequencer<Int>, setup: Setup, calls: [Call], next_first: u64?) -> Log {
+  proved require buffer.is_fresh(setup.first, setup.counter, setup.window)
+
+  claim never panics
+  claim if succeeds { keeps_law(result, setup, calls) }
+  claim if next_first is some(first) and not setup.counter.has(first) { fails } else { succeeds }
+  claim if succeeds and next_first is some(first) {
+    buffer.is_fresh(first, setup.counter, setup.window)
+  }
+
+  var log = Log { accepted: [], events: [] }
+  for at, call in calls {
+    invariant buffer.counter == setup.counter and buffer.window == setup.window
+
+    // This is the heart of the law: it holds between any two calls.
+    invariant if is_timely(setup, calls[..at]) {
+      agree(buffer, log, setup, ideal_after(setup, calls[..at]))
+    }
+
+    make_call(edit buffer, edit log, setup, call, proof_only(ideal_after(setup, calls[..at])))
+  }
+
+  spec before = buffer
+  spec ideal = ideal_after(setup, calls)
+  events = if next_first is some(first) { buffer.restart(first) } else { buffer.flush() }
+  prove if is_timely(setup, calls) { ideal.flush().next == ideal.next + numbers_covered(events) }
+  record(edit log, events, proof_only(before), setup, proof_only(ideal))
+  log
+}
+
 fn make_call(
   edit buffer: Resequencer<Int>,
   edit log: Log,
@@ -190,6 +242,7 @@ fn make_call(
   proved require setup.is_valid()
 
   claim never panics
+  claim buffer.counter == old buffer.counter and buffer.window == old buffer.window
   claim if agreed and is_in_time(setup, call, ideal.next) {
     agree(buffer, log, setup, ideal.after(setup, call))
   }
@@ -223,7 +276,7 @@ fn make_call(
     first_gaps_agree(before, setup, ideal, numbers_covered(events))
   }
 
-  record(edit log, events, proof_only(before), buffer, setup, ideal)
+  record(edit log, events, proof_only(before), setup, ideal)
 }
 
 // Offers the buffer the item at a position.
@@ -239,6 +292,7 @@ fn deliver(
   proved require setup.is_valid()
 
   claim never panics
+  claim buffer.counter == old buffer.counter and buffer.window == old buffer.window
   claim if agreed and is_in_time(setup, :arrive(position), ideal.next) {
     agree(buffer, log, setup, ideal.offer(setup, position))
   }
@@ -268,12 +322,13 @@ fn push_in(
   proved require setup.is_valid()
 
   claim never panics
+  claim buffer.counter == old buffer.counter and buffer.window == old buffer.window
   claim if applies { agree(buffer, log, setup, with_room.offer(setup, position)) }
 
   proof if applies { offset_of_position(buffer, setup, ideal.next, position) }
   events = buffer.make_room_for(setup.number_for(position))
   prove if applies { with_room.next == ideal.next + numbers_covered(events) }
-  record(edit log, events, proof_only(before), buffer, setup, ideal)
+  record(edit log, events, proof_only(before), setup, ideal)
   deliver(edit buffer, edit log, setup, position, proof_only(with_room))
 }
 
@@ -286,22 +341,23 @@ fn Setup.number_for(self, position: Size) -> u64 {
   @counter.lowest + u64((i128(@first - @counter.lowest) + i128(position)) % range)
 }
 
-// Logs the events of a call that changed the buffer from `before` to `after`.
+// Logs the events of a call that was made on the buffer `before`.
 fn record(
   edit log: Log,
   events: [Event<Int>],
   before: ProofOnly<Resequencer<Int>>,
-  after: Resequencer<Int>,
   setup: Setup,
   ideal: ProofOnly<Ideal>,
 ) {
   spec count = numbers_covered(events)
   spec agreed = agree(before, old log, setup, ideal)
 
-  proved require before.is_account(events, count) and after.has_passed(before, count)
-  proved require count <= before.counter.size()
+  proved require before.is_account(events, count) and count <= before.counter.size()
 
-  claim if agreed { agree(after, log, setup, ideal.move_to(ideal.next + count)) }
+  claim if agreed { accounts_for(log, setup, ideal.move_to(ideal.next + count)) }
+  claim if agreed {
+    before.number_at(count) == setup.number_of(ideal.next + count)
+  }
 
   proof if agreed {
     logging_keeps_sequence(before, log.events, events, count, setup, ideal)
@@ -328,16 +384,19 @@ spec fn mirrors(buffer: Resequencer<Int>, setup: Setup, ideal: Ideal) -> Bool {
     }
 }
 
-// That, and the log accounts for every position that they've moved past.
-spec fn agree(buffer: Resequencer<Int>, log: Log, setup: Setup, ideal: Ideal) -> Bool {
-  mirrors(buffer, setup, ideal)
-    and is_in_sequence(log.events, setup)
+// The log accounts for every position that the ideal buffer has moved past.
+spec fn accounts_for(log: Log, setup: Setup, ideal: Ideal) -> Bool {
+  is_in_sequence(log.events, setup)
     and numbers_covered(log.events) == ideal.next
     and log.accepted == ideal.accepted
     and only_releases(log.events, ideal.accepted)
     and every position in ideal.accepted {
       position >= ideal.next or is_released(log.events, position)
     }
+}
+
+spec fn agree(buffer: Resequencer<Int>, log: Log, setup: Setup, ideal: Ideal) -> Bool {
+  mirrors(buffer, setup, ideal) and accounts_for(log, setup, ideal)
 }
 
 proof fn counting_on(position: Int, steps: Int, setup: Setup) {

@@ -1,3 +1,7 @@
+fn run_one(setup: Setup, calls: [Call]) -> Log {
+  run_streams(setup.counter, setup.window, [Stream { first: setup.first, calls }])[0]
+}
+
 test "a stream goes round its counter, and keeps its order" {
   calls: List<Call> = [
     :arrive(1),
@@ -11,7 +15,7 @@ test "a stream goes round its counter, and keeps its order" {
     :arrive(5),
   ]
 
-  log = run_stream(Setup { first: 4, counter: Counter { highest: 4 }, window: 2 }, calls)
+  log = run_one(Setup { first: 4, counter: Counter { highest: 4 }, window: 2 }, calls)
   expect log.accepted == [1, 0, 3, 5]
   expect "{log.events}"
     == "[released(4, 0), released(0, 1), skipped(1), released(2, 3), skipped(3), released(4, 5)]"
@@ -19,19 +23,30 @@ test "a stream goes round its counter, and keeps its order" {
 
 test "the law's bound on delay can't be any looser" {
   setup = Setup { first: 0, counter: Counter { highest: 9 }, window: 3 }
-  expect run_stream(setup, [:skip_to(4), :skip_to(7), :arrive(0)]).accepted == []
+  expect run_one(setup, [:skip_to(4), :skip_to(7), :arrive(0)]).accepted == []
 
   // One later, it comes out in the turn of position 10.
-  log = run_stream(setup, [:skip_to(4), :skip_to(8), :arrive(0)])
+  log = run_one(setup, [:skip_to(4), :skip_to(8), :arrive(0)])
   expect log.events.last() == :released(0, 0)
 }
 
 test "the law's bound for arrivals that make room can't be any looser" {
   setup = Setup { first: 0, counter: Counter { highest: each(9, 10) }, window: 3 }
-  in_time = run_stream(setup, [:skip_to(4), :skip_to(5), :push_in(0)])
+  in_time = run_one(setup, [:skip_to(4), :skip_to(5), :push_in(0)])
   expect in_time.accepted == [] and "{in_time.events}" == "[skipped(0-3), skipped(4)]"
 
   // One later, it's taken for a new item, and numbers that were never sent are given up for it.
-  too_late = run_stream(setup, [:skip_to(4), :skip_to(6), :push_in(0)])
+  too_late = run_one(setup, [:skip_to(4), :skip_to(6), :push_in(0)])
   expect too_late.accepted == [0] and too_late.events.last() == :released(0, 0)
+}
+
+test "a restart ends one stream, and the next may use the same numbers" {
+  streams = [
+    Stream { first: 9, calls: [:arrive(0), :pop, :arrive(2)] },
+    Stream { first: 0, calls: [:arrive(1), :arrive(0)] },
+  ]
+
+  logs = run_streams(Counter { highest: 9 }, 3, streams)
+  expect "{logs[0].events}" == "[released(9, 0), skipped(0), released(1, 2)]"
+  expect "{logs[1].events}" == "[released(0, 0), released(1, 1)]"
 }
