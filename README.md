@@ -103,6 +103,11 @@ it. One that's passed to `make_room_for` may be at most half the range behind. T
 neither bound on delay could be any looser. It also assumes that nothing from one stream arrives
 during the next.
 
+For a receiver that passes every arrival to `make_room_for`, and otherwise only pops: it never skips
+past the furthest item that has arrived, and it loses no arrival unless one that's a whole window
+later came first. That assumes that each arrival is less than half the range behind the furthest
+one before it, and less than half the range minus the window ahead of it.
+
 Stet proves generic code for one item type at a time. The claims about each call are proved for Int,
 Text, `Int?` and an uncopyable record (tests/importer.stet), and the law about streams for Int.
 `stet prove -v` shows them all, while `--list-claims` names just one for each claim. For your own

@@ -122,6 +122,46 @@ spec fn only_releases(events: [Event<Int>], positions: [Int]) -> Bool {
   }
 }
 
+// The law could share a mistake with its ideal buffer, so this says what would hurt a live
+// receiver, in terms of the arrivals alone. The receiver makes room for each one, and pops when it
+// likes.
+pub proof fn live_stream_is_unharmed(log: Log, setup: Setup, calls: [Call]) {
+  require setup.is_valid(), keeps_law(log, setup, calls), is_live(setup, calls)
+
+  // No straggler makes it give up on numbers that the sender hasn't reached.
+  claim numbers_covered(log.events) == frontier(calls)
+
+  // No item is lost unless it was overtaken by one that's a whole window later.
+  claim every at, call in calls {
+    if call is :push_in(position) and position >= frontier(calls[..at]) - setup.window {
+      is_released(log.events, position)
+    }
+  }
+
+  ideal_follows_frontier(setup, calls)
+}
+
+// Each arrival is at most half the range behind the frontier, and less than half the range ahead of
+// the window that ends there.
+spec fn is_live(setup: Setup, calls: [Call]) -> Bool {
+  last = calls.last() else return true
+  earlier = calls[..calls.size - 1]
+  is_live(setup, earlier)
+    and if last is :push_in(position) {
+      ahead = position - frontier(earlier)
+      2 * -ahead <= setup.counter.size() and 2 * (ahead + setup.window) < setup.counter.size()
+    } else {
+      last is :pop
+    }
+}
+
+// The position just after the furthest that has been pushed in.
+spec fn frontier(calls: [Call]) -> Int {
+  last = calls.last() else return 0
+  so_far = frontier(calls[..calls.size - 1])
+  if last is :push_in(position) { max(so_far, position + 1) } else { so_far }
+}
+
 // The ideal buffer. It knows the position that it expects next, and all that it ever accepted.
 spec data Ideal { next: Int, accepted: List<Int> }
 
@@ -455,4 +495,23 @@ proof fn logging_keeps_sequence(
     logging_keeps_sequence(buffer, logged, earlier, count - last.size(), setup, ideal)
     counting_on(ideal.next, count - last.size(), setup)
   }
+}
+
+proof fn ideal_follows_frontier(setup: Setup, calls: [Call]) {
+  spec ideal = ideal_after(setup, calls)
+  spec end = frontier(calls)
+
+  require setup.is_valid(), is_live(setup, calls)
+
+  claim is_timely(setup, calls)
+  claim 0 <= ideal.next and end - setup.window <= ideal.next <= end
+  claim end == end_of(ideal.accepted)
+  claim every position in max(0, end - setup.window)..ideal.next { ideal.accepted.has(position) }
+  claim every at, call in calls {
+    if call is :push_in(position) and position >= frontier(calls[..at]) - setup.window {
+      ideal.accepted.has(position)
+    }
+  }
+
+  if calls.size > 0 { ideal_follows_frontier(setup, calls[..calls.size - 1]) }
 }
