@@ -73,8 +73,11 @@ A `Span` is the numbers `first..=last`. It never wraps, so a gap across the wrap
 
 ## Costs
 The buffer keeps one slot for each number from `next` to the furthest item that is held, so at most
-`window` of them. Storage grows as it's needed and is then reused. Choose a window that fits in
-memory, since one early item can take all of it. `missing` looks at every slot. The other calls take
+`window` of them. Storage grows by doubling as it's needed, and is then reused. So it can take up to
+twice the bytes of those slots, and three times while it grows. Choose a window that fits in memory,
+since one early item can take all of it.
+
+`missing` looks at every slot. The other calls take
 amortized constant time for each item or slot that they add or pass, apart from a `skip_gap` that
 finds no gap, which also looks at every slot. On our machine, an item in order took about 6 ns to
 insert and pop, and a reordered one 20 to 30 ns.
@@ -119,7 +122,10 @@ code under `must only panic explicitly` can.
 ## What's only tested
 - A program that imports the package can be released, with each of those four types of item, and
   the example above prints what it shows (test/importer.sh).
+- The most memory that's held is the same for a million items as for a thousand, and is within the
+  bytes given above (test/costs.sh). A new buffer takes none, and once it has grown, `insert` and
+  `pop` ask for no more.
 - Tasks can share a buffer as the batch demo does.
 
-Times and memory in bytes were only measured. Tests also compare every call with a plain model, and
+Times were only measured. Tests also compare every call with a plain model, and
 run streams of ten million items.

@@ -1,3 +1,5 @@
+import sim
+
 // A buffer for a counter that runs from 0 to 99.
 fn buffer_at(first: u64, window: Size = 10) -> Resequencer<Text> {
   Resequencer<Text>.new(first, Counter { highest: 99 }, window)
@@ -159,4 +161,24 @@ test "a sender that gets half a cycle ahead looks late, until the buffer catches
   expect buffer.insert(55, "b") fails :late
   expect buffer.skip_gap() == [:skipped(span(0, 47))]
   buffer.insert(55, "b")
+}
+
+test "a new buffer takes no memory, and one that has grown reuses what it has" {
+  expect sim.bytes_allocated(() => { _ = Resequencer<Int>.new(0, Counter.of_bits(64), 1 << 40) })
+    == 0
+
+  var buffer = Resequencer<Int>.new(0, Counter.of_bits(8), 100)
+  buffer.insert(99, 0)
+  _ = if each(true, false) { buffer.flush() } else { buffer.restart(100) }
+  expect sim.bytes_allocated(() => {
+    for _ in 0..20 {
+      for offset in reverse 0..100 {
+        buffer.insert(buffer.counter.after(buffer.next, u64(offset)), 0)
+      }
+
+      while buffer.pop() is not none {}
+    }
+  }) == 0
+
+  expect buffer.next == (100 + 20 * 100) % 256
 }

@@ -1,0 +1,37 @@
+#!/bin/sh
+# Checks README.md's section on costs. `stet eval --cost` counts work and bytes of heap exactly, so
+# the results don't depend on how fast or busy the machine is.
+set -eu
+
+# Runs a function of tests/workloads.stet at one size, and sets `work` and `heap`.
+measure() {
+  report=$(stet eval tests/workloads.stet --cost "$1($2)")
+  costs=$(echo "$report" | sed -n 's/.* \([0-9]*\) units of work, and \([0-9]*\) bytes.*/\1 \2/p')
+  if [ -z "$costs" ] || ! echo "$report" | grep -q '=> ok$'; then
+    echo "$1($2) wasn't measured: $report"
+    exit 1
+  fi
+
+  work=${costs% *}
+  heap=${costs#* }
+}
+
+# Takes what was measured, its amount and its limit.
+expect_at_most() {
+  echo "$1: $2, and the limit is $3"
+  [ "$2" -le "$3" ] || exit 1
+}
+
+# The most memory that's ever held doesn't depend on the length of a stream or on an unused window.
+for workload in long_stream never_empty nearly_idle; do
+  measure $workload 1000
+  small=$heap
+  measure $workload 1000000
+  expect_at_most "bytes for $workload" "$heap" "$small"
+done
+
+# A slot for an Int takes 16 bytes. A window just over a power of two is the worst case.
+for window in 1024 1025 65537; do
+  measure full_window $window
+  expect_at_most "bytes for a window of $window" "$heap" $((3 * 16 * window + 100))
+done
