@@ -91,7 +91,8 @@ For any counter, window and state of the buffer:
   the reason is the right one, and nothing changes.
 - `missing` lists exactly the numbers that are absent before the furthest item, in order, once each.
 - In the list that one call returns, a gap is split nowhere but at the wrap.
-- The buffer never has more slots than its window, and no call on it panics while memory lasts.
+- The buffer never has more slots than its window, and `new`, `refusal` and `pop` never allocate.
+- Every call ends, and none panics while memory lasts.
 
 For whole streams, from `new` to a last `flush` with a `restart` between each two (proved.stet): however
 items are dropped, repeated or reordered, and however often the counter wraps, the buffer does just
@@ -125,6 +126,7 @@ code under `must only panic explicitly` can.
 - The most memory that's held is the same for a million items as for a thousand, and is within the
   bytes given above (test/costs.sh). A new buffer takes none, and once it has grown, `insert` and
   `pop` ask for no more.
+- Each call's work grows as the section on costs says, by an exact count of it (test/costs.sh).
 - Tasks can share a buffer as the batch demo does.
 
 Times were only measured. Tests also compare every call with a plain model, and

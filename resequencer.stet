@@ -76,6 +76,8 @@ pub type Resequencer<T: Owned> {
 pub fn Resequencer.new(first: u64, counter: Counter, window: Size) -> Resequencer<T>
     fails SetupError {
   claim never panics
+  claim terminates
+  claim never allocates
   claim succeeds == (counter.lowest <= first <= counter.highest and 0 < 2 * window < counter.size())
   claim if succeeds { result.is_fresh(first, counter, window) }
 
@@ -89,6 +91,8 @@ pub fn Resequencer.new(first: u64, counter: Counter, window: Size) -> Resequence
 // you give up an item that you can't copy, or start work whose result wouldn't fit.
 pub fn Resequencer.refusal(self, number: u64) -> Refusal? {
   claim never panics
+  claim terminates
+  claim never allocates
   claim result == @reason_to_refuse(number)
 
   if not @counter.has(number) { return :outside_counter }
@@ -103,6 +107,7 @@ pub fn Resequencer.insert(edit self, number: u64, take item: T) fails Refusal {
   spec before = old self
 
   claim never panics
+  claim terminates
   claim if before.reason_to_refuse(number) is some(reason) {
     fails Refusal(given) and given == reason and identical(self, before)
   } else {
@@ -140,6 +145,8 @@ pub fn Resequencer.pop(edit self) -> (u64, T)? {
   spec before = old self
 
   claim never panics
+  claim terminates
+  claim never allocates
   claim if result is some((number, item)) {
     number == before.next and identical(some(item), before.held(0)) and @has_passed(before, 1)
   } else {
@@ -157,6 +164,7 @@ pub fn Resequencer.pop(edit self) -> (u64, T)? {
 // Lists the numbers that haven't arrived although a later one has, in sequence order.
 pub fn Resequencer.missing(self) -> List<Span> {
   claim never panics
+  claim terminates
 
   // Every missing number is listed, and no other.
   claim every offset in 0..@slots.size {
@@ -208,6 +216,7 @@ pub fn Resequencer.skip_gap(edit self) -> List<Event<T>> {
   spec count = numbers_covered(result)
 
   claim never panics
+  claim terminates
   claim before.is_account(result, count) and @has_passed(before, count)
   claim every offset in 0..count { not before.is_end_of_gap(offset) }
   claim if any offset in 0..before.slots.size { before.held(offset) is none } {
@@ -234,6 +243,7 @@ pub fn Resequencer.skip_to(edit self, number: u64) -> List<Event<T>> fails Refus
   spec count = before.offset_of(number)
 
   claim never panics
+  claim terminates
   claim if before.reason_to_refuse(number) is some(reason) and reason is :late | :outside_counter {
     fails Refusal(given) and given == reason and identical(self, before)
   } else {
@@ -251,6 +261,7 @@ pub fn Resequencer.make_room_for(edit self, number: u64) -> List<Event<T>> {
   spec count = numbers_covered(result)
 
   claim never panics
+  claim terminates
   claim before.is_account(result, count) and @has_passed(before, count)
   claim if before.reason_to_refuse(number) == :beyond_window {
     @reason_to_refuse(number) is none and @offset_of(number) == @window - 1
@@ -270,6 +281,7 @@ pub fn Resequencer.flush(edit self) -> List<Event<T>> {
   spec count = before.slots.size
 
   claim never panics
+  claim terminates
   claim before.is_account(result, count) and @has_passed(before, count) and @size == 0
 
   @advance(@slots.size)
@@ -281,6 +293,7 @@ pub fn Resequencer.restart(edit self, first: u64) -> List<Event<T>> fails SetupE
   spec before = old self
 
   claim never panics
+  claim terminates
   claim succeeds == (before.counter.lowest <= first <= before.counter.highest)
   claim if fails { identical(self, before) }
   claim if succeeds {

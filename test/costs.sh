@@ -5,9 +5,9 @@ set -eu
 
 # Runs a function of tests/workloads.stet at one size, and sets `work` and `heap`.
 measure() {
-  report=$(stet eval tests/workloads.stet --cost "$1($2)")
+  report=$(stet eval tests/workloads.stet --cost "$1($2)") || report="it failed: $report"
   costs=$(echo "$report" | sed -n 's/.* \([0-9]*\) units of work, and \([0-9]*\) bytes.*/\1 \2/p')
-  if [ -z "$costs" ] || ! echo "$report" | grep -q '=> ok$'; then
+  if [ -z "$costs" ] || ! echo "$report" | grep -qxF "$1($2) => ok"; then
     echo "$1($2) wasn't measured: $report"
     exit 1
   fi
@@ -34,4 +34,13 @@ done
 for window in 1024 1025 65537; do
   measure full_window $window
   expect_at_most "bytes for a window of $window" "$heap" $((3 * 16 * window + 100))
+done
+
+# Sixteen times the size should take 16 times the work, where quadratic work would take 256 times.
+for workload in full_window fill_backward get_nowhere list_gaps skip_each_gap skip_one_at_a_time \
+  slide_window jump_far end_streams; do
+  measure $workload 1024
+  small=$work
+  measure $workload 16384
+  expect_at_most "work for $workload" "$work" $((17 * small))
 done

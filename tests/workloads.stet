@@ -47,3 +47,84 @@ pub fn nearly_idle(window: Size) {
   var buffer = Resequencer<Int>.new(0, Counter.of_bits(32), window)
   for position in reverse 0..10 { buffer.insert(u64(position), position) }
 }
+
+// In the rest, the window has `n` slots, and the work should be in proportion to `n`. Most make
+// about `n` calls, so a call that looked at every slot would make that quadratic.
+
+fn empty(n: Size) -> Resequencer<Int> { Resequencer<Int>.new(0, Counter.of_bits(32), n) }
+
+// A buffer with one long gap, and an item in its last slot.
+fn stretched(n: Size) -> Resequencer<Int> {
+  var buffer = empty(n)
+  buffer.insert(u64(n - 1), 0)
+  buffer
+}
+
+// A buffer that lacks every other item.
+fn striped(n: Size) -> Resequencer<Int> {
+  var buffer = empty(n)
+  for position in 1..n by 2 { buffer.insert(u64(position), position) }
+  buffer
+}
+
+pub fn fill_backward(n: Size) {
+  var buffer = empty(n)
+  for position in reverse 0..n { buffer.insert(u64(position), position) }
+  while buffer.pop() is not none {}
+}
+
+// Calls that are refused, or have nothing to do.
+pub fn get_nowhere(n: Size) {
+  var buffer = stretched(n)
+  for _ in 0..n {
+    for number in [u64(n - 1), u64(n), 1 << 31, 1 << 32] {
+      buffer.insert(number, 0) catch _ {}
+    }
+
+    _ = buffer.pop()
+    _ = buffer.skip_to(0)
+    _ = buffer.skip_to(1 << 31) catch _ {}
+    _ = buffer.make_room_for(1)
+    _ = buffer.restart(1 << 32) catch _ {}
+  }
+}
+
+pub fn list_gaps(n: Size) {
+  _ = stretched(n).missing()
+  _ = striped(n).missing()
+}
+
+pub fn skip_each_gap(n: Size) {
+  var buffer = striped(n)
+  while not buffer.skip_gap().is_empty() {}
+}
+
+pub fn skip_one_at_a_time(n: Size) {
+  var buffer = stretched(n)
+  for number in 1..=n { _ = buffer.skip_to(u64(number)) }
+}
+
+pub fn slide_window(n: Size) {
+  var buffer = stretched(n)
+  for number in n..3 * n {
+    _ = buffer.make_room_for(u64(number))
+    buffer.insert(u64(number), number)
+  }
+}
+
+// Numbers that have no slot cost nothing to pass.
+pub fn jump_far(n: Size) {
+  var buffer = empty(n)
+  for jump in 1..=n { _ = buffer.skip_to(u64(jump * n)) }
+}
+
+// Once a long stream has ended, short ones don't pay for the storage that it left.
+pub fn end_streams(n: Size) {
+  var buffer = striped(n)
+  for _ in 0..n {
+    _ = buffer.restart(0)
+    buffer.insert(1, 0)
+    _ = buffer.missing()
+    _ = buffer.flush()
+  }
+}
