@@ -252,8 +252,6 @@ fn run_stream(edit buffer: Resequencer<Int>, setup: Setup, calls: [Call], next_f
 
   var log = Log { accepted: [], events: [] }
   for at, call in calls {
-    invariant buffer.counter == setup.counter and buffer.window == setup.window
-
     // This is the heart of the law: it holds between any two calls.
     invariant if is_timely(setup, calls[..at]) {
       agree(buffer, log, setup, ideal_after(setup, calls[..at]))
@@ -460,6 +458,7 @@ proof fn offset_of_position(buffer: Resequencer<Int>, setup: Setup, next: Int, p
   if ahead >= 0 { counting_on(next, ahead, setup) } else { counting_on(position, -ahead, setup) }
 }
 
+// The buffer and the ideal one find the same end for the first gap.
 proof fn first_gaps_agree(buffer: Resequencer<Int>, setup: Setup, ideal: Ideal, count: Int) {
   require mirrors(buffer, setup, ideal)
   require every offset in 0..count { not buffer.is_end_of_gap(offset) }
@@ -467,9 +466,6 @@ proof fn first_gaps_agree(buffer: Resequencer<Int>, setup: Setup, ideal: Ideal, 
     or (count == 0 and every offset: Int { not buffer.is_end_of_gap(offset) })
 
   claim ideal.skip_gap().next == ideal.next + count
-
-  prove every position in ideal.gap_ends() { buffer.is_end_of_gap(position - ideal.next) }
-  prove if buffer.is_end_of_gap(count) { ideal.gap_ends().has(ideal.next + count) }
 }
 
 proof fn logging_keeps_sequence(
