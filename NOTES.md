@@ -18,7 +18,9 @@
 4. A duplicate, a late item or one beyond the window is refused with the right reason, and changes
    nothing. Every other item is accepted.
 5. The list of gaps has every number that is holding up an item, and no others.
-6. The buffer never keeps more slots than its window, whatever arrives.
+6. The buffer never keeps more slots than its window, whatever arrives, and its memory doesn't grow
+   with the length of a stream.
+7. My program can import the package and be released, whatever type of item it uses.
 
 ## Other rules
 - A refused `skip_to` or `restart` changes nothing.

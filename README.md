@@ -73,17 +73,16 @@ A `Span` is the numbers `first..=last`. It never wraps, so a gap across the wrap
 
 ## Costs
 The buffer keeps one slot for each number from `next` to the furthest item that is held, so at most
-`window` of them. Storage grows by doubling as it's needed, and is then reused. So it can take up to
-twice the bytes of those slots, and three times while it grows. Choose a window that fits in memory,
-since one early item can take all of it.
+`window` of them. Storage doubles as it's needed, and is then reused. At its peak, while it grows,
+it takes about three times the bytes of those slots. Choose a window that fits in memory, since one
+early item can take all of it.
 
-`missing` looks at every slot. The other calls take
-amortized constant time for each item or slot that they add or pass, apart from a `skip_gap` that
-finds no gap, which also looks at every slot. On our machine, an item in order took about 6 ns to
-insert and pop, and a reordered one 20 to 30 ns.
+`missing` looks at every slot. The other calls take amortized constant time for each item or slot
+that they add or pass, apart from a `skip_gap` that finds no gap, which also looks at every slot. On
+our machine, an item in order took about 6 ns to insert and pop, and a reordered one 20 to 30 ns.
 
 ## What's proved
-For any counter, window and state of the buffer:
+**Each call,** for any counter, window and state of the buffer:
 - Every number that a call moves past is reported once, in order. It's released with its own item
   if one was held, and is skipped otherwise. The items after it stay as they were.
 - Each call moves exactly as far as the tables above say, and only the five that give up can skip.
@@ -92,42 +91,48 @@ For any counter, window and state of the buffer:
 - `missing` lists exactly the numbers that are absent before the furthest item, in order, once each.
 - In the list that one call returns, a gap is split nowhere but at the wrap.
 - The buffer never has more slots than its window, and `new`, `refusal` and `pop` never allocate.
-- Every call ends, and none panics while memory lasts.
+- Every call on it ends, and none panics while memory lasts.
 
-For whole streams, from `new` to a last `flush` with a `restart` between each two (proved.stet): however
-items are dropped, repeated or reordered, and however often the counter wraps, the buffer does just
-what one whose numbers never wrapped would do.
+**Whole streams,** from `new` to a last `flush`, with a `restart` between each two (proved.stet).
+However items are dropped, repeated or reordered, and however often the counter wraps:
 - With valid settings, the run neither fails nor panics.
-- An arrival is accepted exactly when it's in the window and wasn't accepted before.
-- The items that were accepted come out, once each and in the sender's order, and nothing else does.
-- Every other number that it moved past is reported as skipped, and it moves only as far as it's told.
+- An arrival is accepted exactly when the item itself, and not just its number, is in the window and
+  wasn't accepted before.
+- The items that were accepted come out in their own stream, once each and in the sender's order.
+  Nothing else comes out.
+- The buffer moves exactly as far as the tables say, and reports every other number as skipped.
 
-That assumes that no arrival is more than `range - window` behind `next`, or a whole cycle ahead of
-it. One that's passed to `make_room_for` may be at most half the range behind. Tests show that
-neither bound on delay could be any looser. It also assumes that nothing from one stream arrives
-during the next.
+The last three assume that no arrival is more than `range - window` behind `next`, or a whole cycle
+ahead of it, and that one which is passed to `make_room_for` is at most half the range behind. They
+also assume that nothing from one stream arrives during another.
 
-For a receiver that passes every arrival to `make_room_for`, and otherwise only pops: it never skips
-past the furthest item that has arrived, and it loses no arrival unless one that's a whole window
-later came first. That assumes that each arrival is less than half the range behind the furthest
-one before it, and less than half the range minus the window ahead of it.
+**A live receiver,** which passes every arrival to `make_room_for` and otherwise only pops, never
+skips past the furthest item that has arrived. It loses no arrival, unless one that's at least a
+window later came first. That assumes that each arrival is at most half the range behind the
+frontier, and less than half the range minus the window ahead of it. The frontier is the number
+after the furthest arrival so far.
 
-Stet proves generic code for one item type at a time. The claims about each call are proved for Int,
-Text, `Int?` and an uncopyable record (tests/importer.stet), and the law about streams for Int.
-`stet prove -v` shows them all, while `--list-claims` names just one for each claim. For your own
-type, they're proved when a claim of yours relies on them. The buffer never looks inside an item.
+**Types of item.** Stet proves generic code for one type at a time. The claims about each call are
+proved for Int, Text, `Int?` and an uncopyable record (tests/importer.stet), and those about streams
+for Int. `stet prove -v` shows them all, while `--list-claims` names just one for each claim. For
+your own type, they're proved when a claim of yours relies on them. The buffer never looks inside an
+item.
 
+## What's checked at run time
 Your build keeps the buffer's run-time checks, so code under `must not panic` can't call it, though
-code under `must only panic explicitly` can.
+code under `must only panic explicitly` can. These mistakes of yours panic: a counter or a span that
+ends before it starts, a count of bits outside 1 to 64, and giving a counter's `after` or `distance`
+a number outside its range, or a whole cycle of steps.
 
 ## What's only tested
 - A program that imports the package can be released, with each of those four types of item, and
   the example above prints what it shows (test/importer.sh).
 - The most memory that's held is the same for a million items as for a thousand, and is within the
-  bytes given above (test/costs.sh). A new buffer takes none, and once it has grown, `insert` and
-  `pop` ask for no more.
-- Each call's work grows as the section on costs says, by an exact count of it (test/costs.sh).
+  peak given above (test/costs.sh). A new buffer takes none, and once it has grown, `insert` asks
+  for no more.
+- Each call's work grows as the section on costs says. The same script counts it at two sizes.
+- Neither bound on delay could be any looser.
 - Tasks can share a buffer as the batch demo does.
 
-Times were only measured. Tests also compare every call with a plain model, and
-run streams of ten million items.
+Tests also compare every call's exact answer with a plain model, and run streams of ten million
+items. The times in nanoseconds were only measured.
