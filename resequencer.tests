@@ -66,6 +66,16 @@ test "items needn't be copyable" {
   expect buffer.pop() is some((0, Ticket { seat: 12 }))
 }
 
+test "items may borrow, and stay usable while the buffer moves on" {
+  capture = "cba".repeat(2)
+  var buffer = Resequencer<Str>.new(0, Counter.of_bits(8), 4)
+  for at in 0..3 { buffer.insert(u64(2 - at), capture[at..at + 1]) }
+  first = buffer.pop()
+  rest = buffer.flush()
+  buffer.insert(3, capture)
+  expect first is some((0, "a")) and rest is [:released(1, "b"), :released(2, "c")]
+}
+
 fn span(first: u64, last: u64) -> Span { Span { first, last } }
 
 test "gaps are listed up to the furthest item, and split at the wrap" {
