@@ -31,7 +31,7 @@ readme_block text | release_and_expect
 echo "Every call, with each kind of item"
 sed 's|^import resequencer|import local/resequencer|' "$package/tests/importer.stet" > src/main.stet
 {
-  for kind in Int Text optional uncopyable; do
+  for kind in Int Text borrowed optional uncopyable; do
     cat <<END
 $kind: missing [255, 1, 3]
 an item with this number is already held

@@ -8,7 +8,7 @@ must only panic explicitly
 
 unique type Ticket { seat: Int }
 
-fn describe<T: Owned>(events: [Event<T>]) -> Text {
+fn describe<T>(events: [Event<T>]) -> Text {
   words = events.map(event => match event {
     :released(number, _) => "got {number}"
     :skipped(span) => "lost {span}"
@@ -17,7 +17,8 @@ fn describe<T: Owned>(events: [Event<T>]) -> Text {
   words.join(", ")
 }
 
-fn make_every_call<T: Owned>(kind: Str, make_item: fn() -> T) {
+// T has no traits, so this stops compiling if any call asks something of its items.
+fn make_every_call<T>(kind: Str, make_item: fn() -> T) {
   var buffer = Resequencer<T>.new(first: 254, counter: Counter.of_bits(8), window: 8)
   for number in [u64(254), 0, 2, 4] { buffer.insert(number, make_item()) }
   Console.print("{kind}: missing {buffer.missing()}")
@@ -42,11 +43,14 @@ fn swapped_pair(take first: Ticket, take second: Ticket) -> Ticket? {
   ticket
 }
 
+fn borrowed_word() -> Str { "word" }
+
 fn no_reading() -> Int? { none }
 
 fn main() {
   make_every_call("Int", () => 7)
   make_every_call("Text", () => "word".repeat(10))
+  make_every_call("borrowed", borrowed_word)
   make_every_call("optional", no_reading)
   make_every_call("uncopyable", () => Ticket { seat: 12 })
   if swapped_pair(Ticket { seat: 1 }, Ticket { seat: 2 }) is some(ticket) {
