@@ -47,6 +47,9 @@ parallel workers in input order.
 | `missing()` | Lists the gaps before the furthest item that is held. |
 | `next`, `size` | The number that's expected next, and how many items are held. |
 
+An item may own its data or borrow it, and needn't be copyable. It can't be of a `must finish` type,
+since the buffer drops an item that it refuses.
+
 A counter is `Counter.of_bits(n)` for 1 to 64 bits, or any range, such as
 `Counter { lowest: 1, highest: 255 }`. If your numbers never wrap, use 64 bits.
 
@@ -113,10 +116,10 @@ frontier, and less than half the range minus the window ahead of it. The frontie
 after the furthest arrival so far.
 
 **Types of item.** Stet proves generic code for one type at a time. The claims about each call are
-proved for Int, Text, `Int?` and an uncopyable record (tests/importer.stet), and those about streams
-for Int. `stet prove -v` shows them all, while `--list-claims` names just one for each claim. For
-your own type, they're proved when a claim of yours relies on them. The buffer never looks inside an
-item.
+proved for Int, Text, Str, `Int?` and an uncopyable record (tests/importer.stet), and those about
+streams for Int. `stet prove -v` shows them all, while `--list-claims` names just one for each claim.
+For your own type, they're proved when a claim of yours relies on them. The buffer never looks inside
+an item.
 
 ## What's checked at run time
 Your build keeps the buffer's run-time checks, so code under `must not panic` can't call it, though
@@ -125,7 +128,7 @@ ends before it starts, a count of bits outside 1 to 64, and giving a counter's `
 a number outside its range, or a whole cycle of steps.
 
 ## What's only tested
-- A program that imports the package can be released, with each of those four types of item, and
+- A program that imports the package can be released, with each of those five types of item, and
   the example above prints what it shows (test/importer.sh).
 - The most memory that's held is the same for a million items as for a thousand, and is within the
   peak given above (test/costs.sh). A new buffer takes none, and once it has grown, `insert` asks

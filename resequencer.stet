@@ -22,7 +22,7 @@ pub type Counter = counting.Counter
 pub type Span = spanning.Span
 
 // What became of the numbers that the buffer moved past.
-pub type Event<T: Owned> = released(u64, T) | skipped(Span)
+pub type Event<T> = released(u64, T) | skipped(Span)
 
 // Why an item wasn't accepted.
 pub type Refusal = duplicate | late | beyond_window | outside_counter
@@ -51,7 +51,7 @@ SetupError is Shown {
   }
 }
 
-pub type Resequencer<T: Owned> {
+pub type Resequencer<T> {
   pub readonly counter: Counter,
 
   // How many numbers are accepted, starting with `next`.
@@ -443,9 +443,7 @@ pub spec fn Event.size(self) -> Int {
   }
 }
 
-pub spec fn numbers_covered<T: Owned>(events: [Event<T>]) -> Int {
-  events.sum(event => event.size())
-}
+pub spec fn numbers_covered<T>(events: [Event<T>]) -> Int { events.sum(event => event.size()) }
 
 // The events name each of the next `count` numbers once, in order. A number is released, with its
 // own item, if one is held for it. Otherwise it's skipped, and a gap is split nowhere but at
