@@ -94,6 +94,26 @@ pub fn list_gaps(n: Size) {
   _ = striped(n).missing()
 }
 
+// The first item is lost, and the receiver lists the gaps after each arrival, as the voice demo
+// does.
+pub fn list_gaps_while_stalled(n: Size) {
+  var buffer = empty(n)
+  for position in 1..n {
+    buffer.insert(u64(position), position)
+    _ = buffer.missing()
+  }
+}
+
+// The receiver works off a backlog, and would give up on any gap that was in its way.
+pub fn skip_gap_before_each_pop(n: Size) {
+  var buffer = empty(n)
+  for position in 0..n { buffer.insert(u64(position), position) }
+  for _ in 0..n {
+    _ = buffer.skip_gap()
+    _ = buffer.pop()
+  }
+}
+
 pub fn skip_each_gap(n: Size) {
   var buffer = striped(n)
   while not buffer.skip_gap().is_empty() {}
