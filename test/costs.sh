@@ -38,7 +38,8 @@ done
 
 # Sixteen times the size should take 16 times the work, where quadratic work would take 256 times.
 for workload in full_window fill_backward get_nowhere list_gaps skip_each_gap skip_one_at_a_time \
-  slide_window jump_far end_streams list_gaps_while_stalled skip_gap_before_each_pop; do
+  slide_window jump_far end_streams keep_a_backlog \
+  list_gaps_while_stalled skip_gap_before_each_pop; do
   measure $workload 1024
   small=$work
   measure $workload 16384

@@ -114,6 +114,28 @@ pub fn skip_gap_before_each_pop(n: Size) {
   }
 }
 
+// No call pays for items that are only waiting behind the last gap. Each pattern of gaps in the
+// first three slots is followed by a long run of items, which stays long as the buffer moves on.
+pub fn keep_a_backlog(n: Size) {
+  for pattern in 0..8 {
+    var buffer = empty(n)
+    for position in 0..n {
+      if position >= 3 or (pattern >> position) & 1 == 1 { buffer.insert(u64(position), position) }
+    }
+
+    for _ in 0..n { _ = buffer.missing() }
+    for position in n..2 * n {
+      _ = buffer.skip_gap()
+      _ = buffer.missing()
+      _ = buffer.pop()
+      _ = buffer.skip_to(buffer.next)
+      _ = buffer.make_room_for(u64(position))
+      _ = buffer.refusal(u64(position))
+      buffer.insert(u64(position), position)
+    }
+  }
+}
+
 pub fn skip_each_gap(n: Size) {
   var buffer = striped(n)
   while not buffer.skip_gap().is_empty() {}
