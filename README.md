@@ -80,9 +80,10 @@ The buffer keeps one slot for each number from `next` to the furthest item that 
 it takes about three times the bytes of those slots. Choose a window that fits in memory, since one
 early item can take all of it.
 
-`missing` looks at every slot. The other calls take amortized constant time for each item or slot
-that they add or pass, apart from a `skip_gap` that finds no gap, which also looks at every slot. On
-our machine, an item in order took about 6 ns to insert and pop, and a reordered one 20 to 30 ns.
+`missing` looks at each slot up to the end of the last gap, so with a large window, call it on a
+timer and not for each arrival. The other calls take amortized constant time for each item or slot
+that they add or pass. On our machine, an item in order took about 6 ns to insert and pop, and a
+reordered one 20 to 30 ns.
 
 ## What's proved
 **Each call,** for any counter, window and state of the buffer:

@@ -181,9 +181,11 @@ pub fn Resequencer.missing(self) -> List<Span> {
   // A gap is split nowhere but at the wrap.
   claim every span in result { not @is_inside_span(@offset_of(span.first)) }
 
-  var spans = List<Span>(), offset = 0
-  while offset < @slots.size {
-    invariant 0 <= offset <= @slots.size
+  // Counting the empty slots lets the search stop at the last gap.
+  var spans = List<Span>(), offset = 0, unlisted = @slots.size - @size
+  while unlisted > 0 {
+    decreases @slots.size - offset
+    invariant 0 <= offset <= @slots.size and unlisted == @missing_from(offset)
     invariant every at in 0..offset {
       if @held(at) is none {
         any span in spans { span.first <= @number_at(at) <= span.last }
@@ -199,8 +201,10 @@ pub fn Resequencer.missing(self) -> List<Span> {
 
     if @slots[offset] is none {
       span = @gap_at(offset, @slots.size)
+      proof @count_gap(offset, offset + Int(span.size()))
       spans.push(span)
       offset += Int(span.size())
+      unlisted -= Int(span.size())
     } else {
       offset += 1
     }
@@ -225,6 +229,7 @@ pub fn Resequencer.skip_gap(edit self) -> List<Event<T>> {
     count == 0
   }
 
+  if @size == @slots.size { return [] }
   for offset in 1..@slots.size {
     invariant every at in 0..offset {
       if @held(at) is none { @held(offset - 1) is none }
@@ -233,7 +238,7 @@ pub fn Resequencer.skip_gap(edit self) -> List<Event<T>> {
     if @slots[offset - 1] is none and @slots[offset] is not none { return @advance(offset) }
   }
 
-  []
+  never  // Some slot is empty and the last one isn't, so a gap ends somewhere.
 }
 
 // Gives up on everything before `number`, which becomes the next one expected. Items that are held
@@ -479,4 +484,19 @@ pub spec fn Resequencer.has_passed(self, before: Resequencer<T>, count: Int) -> 
   @has_moved(before, count) and every offset: Int {
     if offset >= 0 { identical(@held(offset), before.held(count + offset)) }
   }
+}
+
+// How many slots are empty, from an offset on.
+spec fn Resequencer.missing_from(self, offset: Int) -> Int {
+  @slots.map(slot => slot is none)[offset..].count(is_empty => is_empty)
+}
+
+// A gap adds its length to that count.
+proof fn Resequencer.count_gap(self, start: Int, stop: Int) {
+  require 0 <= start <= stop <= @slots.size, every offset in start..stop { @held(offset) is none }
+  decreases stop - start
+
+  claim @missing_from(start) == stop - start + @missing_from(stop)
+
+  if start < stop { @count_gap(start + 1, stop) }
 }
