@@ -2,7 +2,9 @@
 // tick of the sound card. A frame that's still missing in its turn is given up on.
 import resequencer { Counter, Event, Resequencer }
 
-type Input = packet(u16, Text) | tick | sender_reset(u16)
+// The sender starts a new stream at each reset, and counts them. Each message names its stream.
+type Stream = u32
+type Input = packet(Stream, u16, Text) | tick | sender_reset(Stream, u16)
 
 fn receive(edit buffer: Resequencer<Text>, number: u16, sound: Text) {
   // Live sound can't wait, so a packet beyond the window pushes the oldest numbers out. That trusts
@@ -35,30 +37,32 @@ fn play(events: [Event<Text>]) {
   }
 }
 
-fn main() {
-  inputs: List<Input> = [
-    :packet(65_534, "can"),
-    :packet(1, "me"),
-    :packet(65_535, "you"),
-    :packet(65_535, "you"),
-    :tick,
-    :tick,
-    :tick,
-    :packet(0, "hear"),
-    :packet(10, "now"),
-    :sender_reset(700),
-    :tick,
-    :packet(700, "hello"),
-  ]
-
+fn run(inputs: [Input]) {
   var buffer = Resequencer<Text>.new(first: 65_534, counter: Counter.of_bits(16), window: 8)
   for input in inputs {
     match input {
-      :packet(number, sound) => receive(edit buffer, number, sound)
+      :packet(_, number, sound) => receive(edit buffer, number, sound)
       :tick => tick(edit buffer)
-      :sender_reset(first) => play(buffer.restart(first))
+      :sender_reset(_, first) => play(buffer.restart(first))
     }
   }
 
   play(buffer.flush())
+}
+
+fn main() {
+  run([
+    :packet(0, 65_534, "can"),
+    :packet(0, 1, "me"),
+    :packet(0, 65_535, "you"),
+    :packet(0, 65_535, "you"),
+    :tick,
+    :tick,
+    :tick,
+    :packet(0, 0, "hear"),
+    :packet(0, 10, "now"),
+    :sender_reset(1, 700),
+    :tick,
+    :packet(1, 700, "hello"),
+  ])
 }

@@ -20,3 +20,27 @@ test "the call is played in order, with silence for what was lost" {
     "play 700 hello",
   ]
 }
+
+// What the listener hears.
+fn heard(inputs: [Input]) -> List<Text> {
+  var stdout = FakeStdout.new()
+  with Console = edit stdout { run(inputs) }
+  printed = stdout.out.utf8_lossy()
+  printed.lines()
+    .filter(line => line.starts_with("play") or line.starts_with("silence"))
+    .map(line => copy line)
+}
+
+test "a straggler from before a reset doesn't silence the new stream" {
+  expect heard([
+    :sender_reset(1, 5000),
+    :sender_reset(2, 700),
+    :packet(1, 5000, "old"),
+    :packet(2, 700, "new"),
+  ]) == ["play 700 new"]
+}
+
+test "a reset that arrives twice doesn't play a frame twice" {
+  twice: List<Input> = [:sender_reset(1, 700), :packet(1, 700, "once"), :tick]
+  expect heard(twice + twice) == ["play 700 once"]
+}
