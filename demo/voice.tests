@@ -44,3 +44,27 @@ test "a reset that arrives twice doesn't play a frame twice" {
   twice: List<Input> = [:sender_reset(1, 700), :packet(1, 700, "once"), :tick]
   expect heard(twice + twice) == ["play 700 once"]
 }
+
+// What else may turn up during stream 2: packets of the streams on either side, and repeats of the
+// resets so far.
+type Stray = old_packet(u16) | early_packet(u16) | old_reset(u16) | same_reset
+
+test "a stream sounds the same whatever strays into it" (first: u16, frames: List<List<Stray>>) {
+  var inputs: List<Input> = [:sender_reset(2, first)], expected = List<Text>()
+  for at, strays in frames {
+    for stray in strays {
+      inputs.push(match stray {
+        :old_packet(number) => :packet(1, number, "old")
+        :early_packet(number) => :packet(3, number, "early")
+        :old_reset(number) => :sender_reset(1, number)
+        :same_reset => :sender_reset(2, first)
+      })
+    }
+
+    number = first +% u16.wrap(at)
+    inputs.extend([:packet(2, number, "frame {at}"), :tick])
+    expected.push("play {number} frame {at}")
+  }
+
+  expect heard(inputs) == expected
+}
