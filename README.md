@@ -72,7 +72,7 @@ A `Span` is the numbers `first..=last`. It never wraps, so a gap across the wrap
 - **Keep up with the sender.** A number that is half the range or more ahead of `next` looks late.
   With a window near that limit, give up on gaps before the sender gets that far.
 - **Keep streams apart.** After `restart`, the buffer can't tell an old stream's stragglers from the
-  new one's items.
+  new one's items. Have the sender label its streams, and drop the others, as the voice demo does.
 
 ## Costs
 The buffer keeps one slot for each number from `next` to the furthest item that is held, so at most
@@ -136,7 +136,7 @@ a number outside its range, or a whole cycle of steps.
   for no more.
 - Each call's work grows as the section on costs says. The same script counts it at two sizes.
 - Neither bound on delay could be any looser.
-- Tasks can share a buffer as the batch demo does.
+- Tasks can share a buffer as the batch demo does, and the voice demo keeps its streams apart.
 
 Tests also compare every call's exact answer with a plain model, and run streams of ten million
 items. The times in nanoseconds were only measured.

@@ -39,11 +39,17 @@ fn play(events: [Event<Text>]) {
 
 fn run(inputs: [Input]) {
   var buffer = Resequencer<Text>.new(first: 65_534, counter: Counter.of_bits(16), window: 8)
+  var current: Stream = 0
   for input in inputs {
+    // The buffer only sees numbers, so it's up to us to keep other streams away from it.
     match input {
-      :packet(_, number, sound) => receive(edit buffer, number, sound)
+      :packet(stream, number, sound) if stream == current => receive(edit buffer, number, sound)
+      :packet(stream, number, _) => Console.print("drop {number}: it's from stream {stream}")
       :tick => tick(edit buffer)
-      :sender_reset(_, first) => play(buffer.restart(first))
+      :sender_reset(stream, first) => if stream > current {
+        current = stream
+        play(buffer.restart(first))
+      }
     }
   }
 
