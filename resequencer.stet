@@ -80,6 +80,13 @@ pub fn Resequencer.new(first: u64, counter: Counter, window: Size) -> Resequence
   claim never allocates
   claim succeeds == (counter.lowest <= first <= counter.highest and 0 < 2 * window < counter.size())
   claim if succeeds { result.is_fresh(first, counter, window) }
+  claim if fails SetupError(reason) {
+    match reason {
+      :empty_window => window == 0
+      :window_too_large => 2 * window >= counter.size()
+      :first_outside_counter => not counter.has(first)
+    }
+  }
 
   if window == 0 { fail :empty_window }
   if window > counter.max_window() { fail :window_too_large }
@@ -269,7 +276,9 @@ pub fn Resequencer.make_room_for(edit self, number: u64) -> List<Event<T>> {
   claim terminates
   claim before.is_account(result, count) and @has_passed(before, count)
   claim if before.reason_to_refuse(number) == :beyond_window {
-    @reason_to_refuse(number) is none and @offset_of(number) == @window - 1
+    @reason_to_refuse(number) is none
+      and @offset_of(number) == @window - 1
+      and count == before.offset_of(number) - (@window - 1)
   } else {
     count == 0
   }
@@ -300,7 +309,7 @@ pub fn Resequencer.restart(edit self, first: u64) -> List<Event<T>> fails SetupE
   claim never panics
   claim terminates
   claim succeeds == (before.counter.lowest <= first <= before.counter.highest)
-  claim if fails { identical(self, before) }
+  claim if fails SetupError(reason) { reason == :first_outside_counter and identical(self, before) }
   claim if succeeds {
     before.is_account(result, before.slots.size) and @is_fresh(first, before.counter, before.window)
   }
