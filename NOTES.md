@@ -4,11 +4,17 @@
 - **Where does "beyond the window" end and "late" begin?** On a counter that wraps, every number is
   both ahead and behind. A number that is less than half a cycle ahead of the next expected one
   counts as ahead. Any other is late, including one that is exactly half a cycle away.
+  So a receiver that relies on `make_room_for` can be outrun. With 16 bits and a window of 32,767,
+  losing just 0 and 32,767 has the next 32,768 items refused as late, and then item 65,536 comes out
+  before item 1. The alternative is to count half a cycle from the furthest item that's held. That
+  survives any shorter run of losses, but takes up to a window off the delay that's tolerated.
 - **Is a second copy of a released item a duplicate, or late?** It's late. The buffer keeps no
   history, so `duplicate` means that the first copy is still held.
 - **How long may an item be delayed?** The spec says less than a whole cycle. The exact bound is a
   little tighter, since the window reaches ahead: an old item is refused while it's at most
-  `range - window` numbers behind the next expected one.
+  `range - window` numbers behind the next expected one. `make_room_for` has to choose between ahead
+  and behind, so it tolerates only half a cycle. The alternative is a limit, set by the caller, on
+  how far it may jump.
 
 ## Rules that must always hold
 1. My items come out in order, each at most once and under the number that I gave it, even when the

@@ -68,9 +68,13 @@ A `Span` is the numbers `first..=last`. It never wraps, so a gap across the wrap
 
 ## What you have to keep to
 - **Bound the delay.** An item that is more than `range - window` numbers behind `next` can be
-  mistaken for a new one. If you pass arrivals to `make_room_for`, the bound is half the range.
-- **Keep up with the sender.** A number that is half the range or more ahead of `next` looks late.
-  With a window near that limit, give up on gaps before the sender gets that far.
+  mistaken for a new one. If you pass arrivals to `make_room_for`, the bound is half the range,
+  and one item that breaks it can make the buffer skip nearly half a cycle that hasn't been sent.
+- **Keep up with the sender.** A number that is half the range or more ahead of `next` looks late,
+  even to `make_room_for`. Unless you then move the buffer on, it refuses everything until the
+  counter comes round, and releases the new cycle's items out of order with those that it holds.
+  With the largest window, two lost items are enough. So keep the window plus the longest run of
+  losses under half the range, or give up on gaps before the sender gets that far.
 - **Keep streams apart.** After `restart`, the buffer can't tell an old stream's stragglers from the
   new one's items. Have the sender label its streams, and drop the others, as the voice demo does.
 

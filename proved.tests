@@ -40,6 +40,20 @@ test "the law's bound for arrivals that make room can't be any looser" {
   expect too_late.accepted == [0] and too_late.events.last() == :released(0, 0)
 }
 
+test "a sender that gets half a cycle ahead loses the rest of it, and then overtakes what's held" {
+  setup = Setup { first: 0, counter: Counter { highest: 9 }, window: 4 }
+  sent = List.filled_by(11, position => position)
+
+  // With only the first item lost, the buffer makes room, and every other one is accepted.
+  one_lost = run_one(setup, sent[1..].map(position => Call.push_in(Size(position))))
+  expect one_lost.accepted == sent[1..]
+
+  // If 4 is lost too, 5 to 9 look late, and 10 is taken for 0.
+  arrivals = sent[1..].filter(position => position != 4)
+  two_lost = run_one(setup, arrivals.map(position => Call.push_in(Size(position))))
+  expect "{two_lost.events}" == "[released(0, 10), released(1, 1), released(2, 2), released(3, 3)]"
+}
+
 test "a restart ends one stream, and the next may use the same numbers" {
   streams = [
     Stream { first: 9, calls: [:arrive(0), :pop, :arrive(2)] },
