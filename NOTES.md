@@ -15,10 +15,17 @@
   `range - window` numbers behind the next expected one. `make_room_for` has to choose between ahead
   and behind, so it tolerates only half a cycle. The alternative is a limit, set by the caller, on
   how far it may jump.
+- **Does "any type" include a `must finish` type?** Not today, since `insert` drops an item that it
+  refuses. The alternative is to hand that item back, which changes every caller.
+- **Should a reset be the buffer's job?** It sees only numbers, so callers keep streams apart. The
+  alternative is a stream's label on every `insert`, with a new reason to refuse.
+- **Are these costs acceptable for a very large window?** One early item takes a slot for each number
+  before it, and `missing` looks at each slot between the gaps. The alternative is to store only the
+  items and the gaps, in a tree, which makes every `insert` slower.
 
 ## Rules that must always hold
 1. My items come out in order, each at most once and under the number that I gave it, even when the
-   counter wraps.
+   counter wraps, as long as I keep to README.md's bounds.
 2. Every number that the buffer moves past is either released or reported as skipped, exactly once.
 3. An item that was accepted is never lost, and a number is skipped only when I say so.
 4. A duplicate, a late item or one beyond the window is refused with the right reason, and changes
@@ -26,7 +33,8 @@
 5. The list of gaps has every number that is holding up an item, and no others.
 6. The buffer never keeps more slots than its window, whatever arrives, and its memory doesn't grow
    with the length of a stream.
-7. My program can import the package and be released, whatever type of item it uses.
+7. My program can import the package and be released, whatever type of item it uses, short of a
+   `must finish` one.
 
 ## Other rules
 - A refused `skip_to` or `restart` changes nothing.

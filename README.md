@@ -82,7 +82,8 @@ A `Span` is the numbers `first..=last`. It never wraps, so a gap across the wrap
 The buffer keeps one slot for each number from `next` to the furthest item that is held, so at most
 `window` of them. Storage doubles as it's needed, and is then reused. At its peak, while it grows,
 it takes about three times the bytes of those slots. Choose a window that fits in memory, since one
-early item can take all of it.
+early item can take all of it. The lists that calls return are extra, and flushing a full window of
+Ints can double the peak.
 
 `missing` looks at each slot up to the end of the last gap, so with a large window, call it on a
 timer and not for each arrival. The other calls take amortized constant time for each item or slot
@@ -94,6 +95,7 @@ reordered one 20 to 30 ns.
 - Every number that a call moves past is reported once, in order. It's released with its own item
   if one was held, and is skipped otherwise. The items after it stay as they were.
 - Each call moves exactly as far as the tables above say, and only the five that give up can skip.
+- `new` and `restart` fail exactly when a setting is invalid, and give a reason that applies.
 - An item is accepted exactly when its number is in the window and isn't held already. Otherwise
   the reason is the right one, and nothing changes.
 - `missing` lists exactly the numbers that are absent before the furthest item, in order, once each.
@@ -118,19 +120,20 @@ also assume that nothing from one stream arrives during another.
 skips past the furthest item that has arrived. It loses no arrival, unless one that's at least a
 window later came first. That assumes that each arrival is at most half the range behind the
 frontier, and less than half the range minus the window ahead of it. The frontier is the number
-after the furthest arrival so far.
+after the furthest arrival so far. The voice demo also skips on each tick, so this doesn't cover it.
 
 **Types of item.** Stet proves generic code for one type at a time. The claims about each call are
 proved for Int, Text, Str, `Int?` and an uncopyable record (tests/importer.stet), and those about
-streams for Int. `stet prove -v` shows them all, while `--list-claims` names just one for each claim.
-For your own type, they're proved when a claim of yours relies on them. The buffer never looks inside
-an item.
+streams for Int. `stet prove -v` shows them all, while `--list-claims` names just one for each
+claim. For your own type, they're proved when a claim of yours relies on them. The buffer never
+looks inside an item.
 
 ## What's checked at run time
 Your build keeps the buffer's run-time checks, so code under `must not panic` can't call it, though
 code under `must only panic explicitly` can. These mistakes of yours panic: a counter or a span that
-ends before it starts, a count of bits outside 1 to 64, and giving a counter's `after` or `distance`
-a number outside its range, or a whole cycle of steps.
+ends before it starts, a span of all 2^64 numbers, a count of bits outside 1 to 64, a window that
+isn't a `Size` (0 to 2^56), and giving a counter's `after` or `distance` a number outside its range,
+or a whole cycle of steps.
 
 ## What's only tested
 - A program that imports the package can be released, with each of those five types of item, and
