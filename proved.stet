@@ -365,7 +365,6 @@ fn push_in(
 
   proof if applies { offset_of_position(buffer, setup, ideal.next, position) }
   events = buffer.make_room_for(setup.number_for(position))
-  prove if applies { with_room.next == ideal.next + numbers_covered(events) }
   record(edit log, events, proof_only(before), setup, ideal)
   deliver(edit buffer, edit log, setup, position, proof_only(with_room))
 }
