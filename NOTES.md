@@ -19,9 +19,9 @@
   refuses. The alternative is to hand that item back, which changes every caller.
 - **Should a reset be the buffer's job?** It sees only numbers, so callers keep streams apart. The
   alternative is a stream's label on every `insert`, with a new reason to refuse.
-- **Are these costs acceptable for a very large window?** One early item takes a slot for each number
-  before it, and `missing` looks at each slot between the gaps. The alternative is to store only the
-  items and the gaps, in a tree, which makes every `insert` slower.
+- **Are these costs acceptable for a very large window?** One early item takes a slot for each
+  number before it, and `missing` looks at each slot up to the last gap. The alternative is to store
+  only the items and the gaps, in a tree, which makes every `insert` slower.
 
 ## Rules that must always hold
 1. My items come out in order, each at most once and under the number that I gave it, even when the
