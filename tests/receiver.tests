@@ -47,3 +47,12 @@ test "two lost items don't put the stream out of order" {
   expect receiver.refused == []
   expect receiver.events == receiver.all_but([0, 7], 18)
 }
+
+test "one straggler doesn't come out twice or stop the stream" {
+  var receiver = Receiver(range: 256, window: 8)
+  for item in 0..130 { receiver.receive(item) }
+  for item in [1, 130, 131] { receiver.receive(item) }
+  receiver.flush()
+  expect receiver.refused == [(1, :beyond_window)]
+  expect receiver.events == receiver.all_but([], 132)
+}
