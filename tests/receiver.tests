@@ -56,3 +56,58 @@ test "one straggler doesn't come out twice or stop the stream" {
   expect receiver.refused == [(1, :beyond_window)]
   expect receiver.events == receiver.all_but([], 132)
 }
+
+// Counters are small, so that most runs wrap.
+type Range = Int where 3 <= it <= 40
+data Link { range: Range, window: u8, limit: u8 }
+
+// What happens next. An arrival is up to a limit after the furthest so far, or up to the longest
+// delay behind `next`. Each counts back from its bound, so that small draws try the bound itself.
+type Step = new_item(u8) | old_item(u8) | skip_gap | flush
+
+// How many numbers the events cover.
+fn Receiver.passed(self) -> Int {
+  @events.sum(event => if event is :skipped(span) { Int(span.size()) } else { 1 })
+}
+
+test "no loss or delay within the bounds harms a stream" (link: Link, steps: List<Step>) {
+  largest = (link.range - 1) / 2
+  window = largest - Int(link.window) % largest
+  limit = 1 + Int(link.limit) % largest
+  delay = link.range - window - limit
+  var receiver = Receiver(link.range, window), furthest = -1, wanted = Set<Int>()
+  for step in steps {
+    next = receiver.passed()
+    oldest = next - delay
+    item = match step {
+      :new_item(back) => furthest + limit - Int(back) % limit
+      :old_item(on) => oldest + Int(on) % (furthest + 1 - oldest)
+      :skip_gap => {
+        receiver.events.extend(receiver.buffer.skip_gap())
+        continue
+      }
+      :flush => {
+        receiver.flush()
+        continue
+      }
+    }
+
+    // An item is refused just when the buffer has moved past it or holds it.
+    is_wanted = item >= next and not wanted.has(item)
+    if is_wanted { wanted.add(item) }
+    furthest = max(furthest, item)
+    receiver.refused.clear()
+    receiver.receive(item)
+    expect receiver.refused.is_empty() == is_wanted
+    expect receiver.passed() <= furthest + 1
+  }
+
+  // The others come out in order, once each, and nothing is skipped past the last of them.
+  receiver.flush()
+  released = receiver.events.filter_map(event => {
+    if event is :released(_, item) { item } else { none }
+  })
+
+  expect released == wanted.keys().sorted()
+  expect receiver.passed() == furthest + 1
+}
