@@ -20,8 +20,8 @@ pub fn Counter.has(self, number: u64) -> Bool {
   @lowest <= number <= @highest
 }
 
-// The largest count that is smaller than half the range. No window may be larger, and a number
-// that is further ahead than this is taken to be behind.
+// The largest count that is smaller than half the range. No window or limit on making room may be
+// larger, and `insert` calls a number late if it's further ahead than this.
 pub fn Counter.max_window(self) -> u64 {
   claim 2 * result < @size() <= 2 * (result + 1)
 

@@ -16,14 +16,15 @@ fn Stream.setup(self, counter: Counter, window: Size) -> Setup {
 }
 
 // An arrival names its position. With `push_in`, the receiver passes the arrival's number to
-// `make_room_for` before it inserts the item. The other calls take any number that it likes.
+// `make_room_for` before it inserts the item. The other calls take any number that it likes. Both
+// ways of making room take a limit, which may differ from call to call.
 pub type Call =
   | arrive(Size)
-  | push_in(Size)
+  | push_in(Size, u64)
   | pop
   | skip_gap
   | skip_to(u64)
-  | make_room_for(u64)
+  | make_room_for(u64, u64)
   | flush
 
 // The positions that the buffer accepted, and all that came out of it.
@@ -85,14 +86,17 @@ spec fn is_in_time(setup: Setup, call: Call, next: Int) -> Bool {
   range = setup.counter.size()
   match call {
     :arrive(position) => next - position <= range - setup.window and position - next < range
-    :push_in(position) => 2 * (next - position) <= range and position - next < range
-    :pop | :skip_gap | :skip_to(_) | :make_room_for(_) | :flush => true
+    :push_in(position, limit) =>
+      next - position <= range - setup.window - limit and position - next < range
+    :pop | :skip_gap | :skip_to(_) | :make_room_for(_, _) | :flush => true
   }
 }
 
 spec fn Setup.is_valid(self) -> Bool {
   @counter.lowest <= @first <= @counter.highest and 0 < 2 * @window < @counter.size()
 }
+
+spec fn Setup.allows(self, limit: Int) -> Bool { 2 * limit < @counter.size() }
 
 // The number that the sender gives to a position, with an actual modulus.
 spec fn Setup.number_of(self, position: Int) -> Int {
@@ -133,7 +137,7 @@ pub proof fn live_stream_is_unharmed(log: Log, setup: Setup, calls: [Call]) {
 
   // No item is lost unless it was overtaken by one that's a whole window later.
   claim every at, call in calls {
-    if call is :push_in(position) and position >= frontier(calls[..at]) - setup.window {
+    if call is :push_in(position, _) and position >= frontier(calls[..at]) - setup.window {
       is_released(log.events, position)
     }
   }
@@ -141,15 +145,17 @@ pub proof fn live_stream_is_unharmed(log: Log, setup: Setup, calls: [Call]) {
   ideal_follows_frontier(setup, calls)
 }
 
-// Each arrival is at most half the range behind the frontier, and less than half the range ahead of
-// the window that ends there.
+// Each arrival has a valid limit. It's at most the range less the window and that limit behind the
+// frontier, and at most that limit after the furthest arrival so far.
 spec fn is_live(setup: Setup, calls: [Call]) -> Bool {
   last = calls.last() else return true
   earlier = calls[..calls.size - 1]
   is_live(setup, earlier)
-    and if last is :push_in(position) {
+    and if last is :push_in(position, limit) {
       ahead = position - frontier(earlier)
-      2 * -ahead <= setup.counter.size() and 2 * (ahead + setup.window) < setup.counter.size()
+      setup.allows(limit)
+        and -ahead <= setup.counter.size() - setup.window - limit
+        and ahead < limit
     } else {
       last is :pop
     }
@@ -159,7 +165,7 @@ spec fn is_live(setup: Setup, calls: [Call]) -> Bool {
 spec fn frontier(calls: [Call]) -> Int {
   last = calls.last() else return 0
   so_far = frontier(calls[..calls.size - 1])
-  if last is :push_in(position) { max(so_far, position + 1) } else { so_far }
+  if last is :push_in(position, _) { max(so_far, position + 1) } else { so_far }
 }
 
 // The ideal buffer. It knows the position that it expects next, and all that it ever accepted.
@@ -173,11 +179,11 @@ spec fn ideal_after(setup: Setup, calls: [Call]) -> Ideal {
 spec fn Ideal.after(self, setup: Setup, call: Call) -> Ideal {
   match call {
     :arrive(position) => @offer(setup, position)
-    :push_in(position) => @make_room_for(setup, position).offer(setup, position)
+    :push_in(position, limit) => @make_room_for(setup, position, limit).offer(setup, position)
     :pop => if @accepted.has(@next) { @move_to(@next + 1) } else { self }
     :skip_gap => @skip_gap()
-    :skip_to(number) => @move_to(@position_of(setup, number))
-    :make_room_for(number) => @make_room_for(setup, @position_of(setup, number))
+    :skip_to(number) => @skip_to(setup, @position_of(setup, number))
+    :make_room_for(number, limit) => @make_room_for(setup, @position_of(setup, number), limit)
     :flush => @flush()
   }
 }
@@ -187,10 +193,14 @@ spec fn Ideal.offer(self, setup: Setup, position: Int) -> Ideal {
   if is_wanted { Ideal { next: @next, accepted: @accepted + [position] } } else { self }
 }
 
-// A position that's half a cycle or more ahead is ignored, as README.md warns.
-spec fn Ideal.make_room_for(self, setup: Setup, position: Int) -> Ideal {
-  is_too_far = 2 * (position - @next) >= setup.counter.size()
-  if is_too_far { self } else { @move_to(position + 1 - setup.window) }
+spec fn Ideal.make_room_for(self, setup: Setup, position: Int, limit: Int) -> Ideal {
+  start = position + 1 - setup.window
+  if setup.allows(limit) and start - @next <= limit { @move_to(start) } else { self }
+}
+
+// A position that's half a cycle or more ahead is refused as late.
+spec fn Ideal.skip_to(self, setup: Setup, position: Int) -> Ideal {
+  if 2 * (position - @next) < setup.counter.size() { @move_to(position) } else { self }
 }
 
 spec fn Ideal.skip_gap(self) -> Ideal { @move_to(earliest(@gap_ends()) else @next) }
@@ -207,14 +217,12 @@ spec fn Ideal.move_to(self, position: Int) -> Ideal {
   Ideal { next: max(@next, position), accepted: @accepted }
 }
 
-// The position that a receiver means by a number. If no position less than half a cycle ahead has
-// that number, it's `next`, so that the call does nothing.
+// The position that a receiver means by a number, counting forward. For a number outside the
+// counter it's `next`, so that the call does nothing.
 spec fn Ideal.position_of(self, setup: Setup, number: Int) -> Int {
   difference = number - setup.number_of(@next)
   ahead = if difference >= 0 { difference } else { difference + setup.counter.size() }
-  is_ahead =
-    setup.counter.lowest <= number <= setup.counter.highest and 2 * ahead < setup.counter.size()
-  if is_ahead { @next + ahead } else { @next }
+  if setup.counter.lowest <= number <= setup.counter.highest { @next + ahead } else { @next }
 }
 
 spec fn earliest(positions: [Int]) -> Int? {
@@ -291,8 +299,8 @@ fn make_call(
       deliver(edit buffer, edit log, setup, position, ideal)
       return
     }
-    :push_in(position) => {
-      push_in(edit buffer, edit log, setup, position, ideal)
+    :push_in(position, limit) => {
+      push_in(edit buffer, edit log, setup, position, limit, ideal)
       return
     }
     :pop => {
@@ -301,14 +309,14 @@ fn make_call(
     }
     :skip_gap => buffer.skip_gap()
     :skip_to(number) => buffer.skip_to(number) catch _ { return }
-    :make_room_for(number) => buffer.make_room_for(number)
+    :make_room_for(number, limit) => buffer.make_room_for(number, limit) catch _ { return }
     :flush => buffer.flush()
   }
 
   spec end = ideal.next + numbers_covered(events)
   prove if agreed and call is :pop { ideal.after(setup, call).next == end }
   prove if agreed and call is :skip_to(_) { ideal.after(setup, call).next == end }
-  prove if agreed and call is :make_room_for(_) { ideal.after(setup, call).next == end }
+  prove if agreed and call is :make_room_for(_, _) { ideal.after(setup, call).next == end }
   prove if agreed and call is :flush { ideal.after(setup, call).next == end }
   proof if agreed and call is :skip_gap {
     first_gaps_agree(before, setup, ideal, numbers_covered(events))
@@ -350,12 +358,13 @@ fn push_in(
   edit log: Log,
   setup: Setup,
   position: Size,
+  limit: u64,
   ideal: ProofOnly<Ideal>,
 ) {
   spec before = old buffer
-  spec applies =
-    agree(before, old log, setup, ideal) and is_in_time(setup, :push_in(position), ideal.next)
-  spec with_room = ideal.make_room_for(setup, position)
+  spec applies = agree(before, old log, setup, ideal)
+    and is_in_time(setup, :push_in(position, limit), ideal.next)
+  spec with_room = ideal.make_room_for(setup, position, limit)
 
   proved require setup.is_valid()
 
@@ -364,7 +373,7 @@ fn push_in(
   claim if applies { agree(buffer, log, setup, with_room.offer(setup, position)) }
 
   proof if applies { offset_of_position(buffer, setup, ideal.next, position) }
-  events = buffer.make_room_for(setup.number_for(position))
+  events = buffer.make_room_for(setup.number_for(position), limit) catch _ { [] }
   record(edit log, events, proof_only(before), setup, ideal)
   deliver(edit buffer, edit log, setup, position, proof_only(with_room))
 }
@@ -503,7 +512,7 @@ proof fn ideal_follows_frontier(setup: Setup, calls: [Call]) {
   claim end == end_of(ideal.accepted)
   claim every position in max(0, end - setup.window)..ideal.next { ideal.accepted.has(position) }
   claim every at, call in calls {
-    if call is :push_in(position) and position >= frontier(calls[..at]) - setup.window {
+    if call is :push_in(position, _) and position >= frontier(calls[..at]) - setup.window {
       ideal.accepted.has(position)
     }
   }

@@ -31,27 +31,31 @@ test "the law's bound on delay can't be any looser" {
 }
 
 test "the law's bound for arrivals that make room can't be any looser" {
-  setup = Setup { first: 0, counter: Counter { highest: each(9, 10) }, window: 3 }
-  in_time = run_one(setup, [:skip_to(4), :skip_to(5), :push_in(0)])
-  expect in_time.accepted == [] and "{in_time.events}" == "[skipped(0-3), skipped(4)]"
+  range = u64(each(10, 11))
+  limit = u64(each(0..=3))
+  setup = Setup { first: 0, counter: Counter { highest: range - 1 }, window: 3 }
+  delay = range - 3 - limit
+  in_time = run_one(setup, [:skip_to(4), :skip_to(delay), :push_in(0, limit)])
+  expect in_time.accepted == []
+  expect in_time.events == run_one(setup, [:skip_to(4), :skip_to(delay)]).events
 
   // One later, it's taken for a new item, and numbers that were never sent are given up for it.
-  too_late = run_one(setup, [:skip_to(4), :skip_to(6), :push_in(0)])
+  too_late = run_one(setup, [:skip_to(4), :skip_to(delay + 1), :push_in(0, limit)])
   expect too_late.accepted == [0] and too_late.events.last() == :released(0, 0)
 }
 
-test "a sender that gets half a cycle ahead loses the rest of it, and then overtakes what's held" {
+test "a sender that outruns the limit loses the rest of a cycle, and then overtakes what's held" {
   setup = Setup { first: 0, counter: Counter { highest: 9 }, window: 4 }
   sent = List.filled_by(11, position => position)
 
-  // With only the first item lost, the buffer makes room, and every other one is accepted.
-  one_lost = run_one(setup, sent[1..].map(position => Call.push_in(Size(position))))
-  expect one_lost.accepted == sent[1..]
-
-  // If 4 is lost too, 5 to 9 look late, and 10 is taken for 0.
+  // With 0 and 4 lost, a limit of 2 is just enough for every other item to be accepted.
   arrivals = sent[1..].filter(position => position != 4)
-  two_lost = run_one(setup, arrivals.map(position => Call.push_in(Size(position))))
-  expect "{two_lost.events}" == "[released(0, 10), released(1, 1), released(2, 2), released(3, 3)]"
+  kept_up = run_one(setup, arrivals.map(position => Call.push_in(Size(position), 2)))
+  expect kept_up.accepted == arrivals
+
+  // With a limit of 1, 5 to 9 are refused, and 10 is taken for 0.
+  outrun = run_one(setup, arrivals.map(position => Call.push_in(Size(position), 1)))
+  expect "{outrun.events}" == "[released(0, 10), released(1, 1), released(2, 2), released(3, 3)]"
 }
 
 test "a restart ends one stream, and the next may use the same numbers" {

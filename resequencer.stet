@@ -51,6 +51,13 @@ SetupError is Shown {
   }
 }
 
+// Why `make_room_for` fails.
+pub data LimitTooLarge {}
+
+LimitTooLarge is Shown {
+  fn text(self) -> Text { "the limit must be smaller than half the counter's range" }
+}
+
 pub type Resequencer<T> {
   pub readonly counter: Counter,
 
@@ -266,25 +273,37 @@ pub fn Resequencer.skip_to(edit self, number: u64) -> List<Event<T>> fails Refus
   @advance(Int(@counter.distance(@next, number)))
 }
 
-// If `number` is beyond the window, gives up on just enough of the oldest numbers to let it in.
-// Otherwise it does nothing. This trusts the number, so a corrupt one can skip up to half a cycle.
-pub fn Resequencer.make_room_for(edit self, number: u64) -> List<Event<T>> {
+// If moving past 1 to `limit` numbers would make `number` the last of the window, makes that move,
+// even for a number that `insert` calls late. Otherwise it does nothing. A larger limit survives a
+// longer run of losses, and a smaller one a longer delay. It must be smaller than half the range.
+pub fn Resequencer.make_room_for(edit self, number: u64, limit: u64) -> List<Event<T>>
+    fails LimitTooLarge {
   spec before = old self
   spec count = numbers_covered(result)
+  spec needed = before.offset_of(number) - (before.window - 1)
 
   claim never panics
   claim terminates
-  claim before.is_account(result, count) and @has_passed(before, count)
-  claim if before.reason_to_refuse(number) == :beyond_window {
-    @reason_to_refuse(number) is none
-      and @offset_of(number) == @window - 1
-      and count == before.offset_of(number) - (@window - 1)
-  } else {
-    count == 0
+  claim succeeds == (2 * limit < before.counter.size())
+  claim if fails { identical(self, before) }
+  claim if succeeds {
+    before.is_account(result, count) and @has_passed(before, count)
   }
 
-  if @refusal(number) != :beyond_window { return [] }
-  @advance(Int(@counter.distance(@next, number)) - @window + 1)
+  claim if succeeds {
+    if before.counter.has(number) and 1 <= needed <= limit {
+      count == needed and @reason_to_refuse(number) is none and @offset_of(number) == @window - 1
+    } else {
+      count == 0
+    }
+  }
+
+  if limit > @counter.max_window() { fail LimitTooLarge {} }
+  if not @counter.has(number) { return [] }
+  offset = @counter.distance(@next, number)
+  last_offset = u64(@window - 1)
+  if offset <= last_offset or offset - last_offset > limit { return [] }
+  @advance(Int(offset - last_offset))
 }
 
 // Ends a stream: releases every item that is held, and skips the gaps between them. The buffer

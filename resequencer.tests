@@ -128,10 +128,10 @@ test "skipping to a number releases what's held before it, and keeps the rest" {
 test "a loss that's longer than the window doesn't stall the buffer for good" {
   var buffer = buffer_at(0)
   expect buffer.insert(30, "a") fails :beyond_window
-  expect buffer.make_room_for(30) == [:skipped(span(0, 20))]
+  expect buffer.make_room_for(30, limit: 40) == [:skipped(span(0, 20))]
   buffer.insert(30, "a")
   expect buffer.missing() == [span(21, 29)]
-  expect buffer.make_room_for(20) == [] and buffer.make_room_for(25) == []
+  expect buffer.make_room_for(20, limit: 40) == [] and buffer.make_room_for(25, limit: 40) == []
 }
 
 test "the longest jump on a 64-bit counter is reported at once" {
@@ -164,10 +164,10 @@ test "a restart hands over what's left of the old stream" {
   expect buffer.flush() == [:skipped(span(45, 50)), :released(51, "new")]
 }
 
-test "a sender that gets half a cycle ahead looks late, until the buffer catches up" {
+test "a sender that's past the limit and half a cycle ahead looks late, until the buffer catches up" {
   var buffer = buffer_at(0, window: 49)
   buffer.insert(48, "a")
-  expect buffer.make_room_for(55) == []
+  expect buffer.make_room_for(55, limit: 6) == []
   expect buffer.insert(55, "b") fails :late
   expect buffer.skip_gap() == [:skipped(span(0, 47))]
   buffer.insert(55, "b")

@@ -6,10 +6,13 @@ import resequencer { Counter, Event, Resequencer }
 type Stream = u32
 type Input = packet(Stream, u16, Text) | tick | sender_reset(Stream, u16)
 
+// The most frames that one packet may push out. After a longer outage, the sender has to reset.
+const jump_limit: u64 = 3000
+
 fn receive(edit buffer: Resequencer<Text>, number: u16, sound: Text) {
-  // Live sound can't wait, so a packet beyond the window pushes the oldest numbers out. That trusts
-  // its number, so authenticate a real packet first.
-  play(buffer.make_room_for(number))
+  // Live sound can't wait, so a packet beyond the window pushes the oldest numbers out. Within the
+  // limit that trusts its number, so authenticate a real packet first.
+  play(buffer.make_room_for(number, jump_limit))
   buffer.insert(number, sound) catch reason {
     Console.print("drop {number}: {reason}")
     return

@@ -33,16 +33,10 @@ fn stream(bits: Int, window: Size, block: Size, blocks: Size) {
   var buffer = Resequencer<Int>.new(0, Counter.of_bits(bits), window)
   var receiver = Receiver { range }, sent = 0
   for start in 0..blocks * block by block {
-    // A number that's half a cycle ahead would look late, so old gaps are given up before that.
-    while start + block - receiver.position > range / 2 {
-      receiver.handle(buffer.skip_gap())
-      receiver.drain(edit buffer)
-    }
-
     for position in reverse start..start + block {
       if position % 1000 == 0 { continue }
       number = u64(position % range)
-      receiver.handle(buffer.make_room_for(number))
+      receiver.handle(buffer.make_room_for(number, limit: u64(block)))
       buffer.insert(number, position)
       sent += 1
       receiver.drain(edit buffer)

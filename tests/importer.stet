@@ -26,7 +26,7 @@ fn make_every_call<T>(kind: Str, make_item: fn() -> T) {
   if buffer.pop() is some((number, _)) { Console.print("got {number}") }
   Console.print(describe(buffer.skip_gap()))
   Console.print(describe(buffer.skip_to(2)))
-  Console.print(describe(buffer.make_room_for(10)))
+  Console.print(describe(buffer.make_room_for(10, limit: 16)))
   Console.print(describe(buffer.flush()))
   buffer.insert(7, make_item())
   Console.print(describe(buffer.restart(100)))

@@ -1,6 +1,6 @@
 // Compares the buffer with a plain model, on generated calls. The model counts positions that never
 // wrap, keeps its items in a Map, and shares no code with the buffer.
-import resequencer { Counter, Event, Refusal, Resequencer, Span }
+import resequencer { Counter, Event, LimitTooLarge, Refusal, Resequencer, Span }
 
 type Model { lowest: u64, range: Int, window: Int, position: Int, items: Map<Int, Int> = Map() }
 
@@ -81,10 +81,13 @@ fn Model.skip_to(edit self, number: u64) -> List<Event<Int>> {
   @move_to(position)
 }
 
-fn Model.make_room_for(edit self, number: u64) -> List<Event<Int>> {
-  position = @find(number) else return []
-  if 2 * (position - @position) >= @range { return [] }
-  @move_to(position + 1 - @window)
+fn Model.make_room_for(edit self, number: u64, limit: u64) -> List<Event<Int>> {
+  if 2 * i128(limit) >= i128(@range) { fail LimitTooLarge {} }
+  for moved_to in @position + 1..=@position + Int(limit) {
+    if @number(moved_to + @window - 1) == number { return @move_to(moved_to) }
+  }
+
+  []
 }
 
 fn Model.flush(edit self) -> List<Event<Int>> {
@@ -119,12 +122,24 @@ fn Model.pick(self, pick: Pick) -> u64 {
   }
 }
 
+// A limit on making room: a valid one, the smallest that isn't, or any at all.
+type Limit = valid(u8) | just_too_large | exactly(u64)
+
+fn Model.limit(self, limit: Limit) -> u64 {
+  half = (@range + 1) / 2
+  match limit {
+    :valid(count) => u64(Int(count) % half)
+    :just_too_large => u64(half)
+    :exactly(count) => count
+  }
+}
+
 type Step =
   | insert(List<Pick>)
   | pop
   | skip_gap
   | skip_to(Pick)
-  | make_room_for(Pick)
+  | make_room_for(Pick, Limit)
   | flush
   | restart(Pick)
 
@@ -156,9 +171,15 @@ test "the buffer agrees with the model" (setup: Setup, steps: List<Step>) {
 
         expect buffer.skip_to(number) == events
       }
-      :make_room_for(pick) => {
+      :make_room_for(pick, drawn_limit) => {
         number = model.pick(pick)
-        expect buffer.make_room_for(number) == model.make_room_for(number)
+        limit = model.limit(drawn_limit)
+        events = model.make_room_for(number, limit) catch _ {
+          expect buffer.make_room_for(number, limit) fails LimitTooLarge {}
+          continue
+        }
+
+        expect buffer.make_room_for(number, limit) == events
       }
       :flush => expect buffer.flush() == model.flush()
       :restart(pick) => {

@@ -5,12 +5,14 @@ import resequencer { Counter, Event, Refusal, Resequencer, Span }
 type Receiver {
   buffer: Resequencer<Int>,
   range: Int,
+  limit: u64,
   events: List<Event<Int>> = [],
   refused: List<(Int, Refusal)> = [],
 }
 
-fn Receiver.new(range: Int, window: Size) -> Receiver {
-  Receiver { buffer: Resequencer<Int>.new(0, Counter { highest: u64(range - 1) }, window), range }
+fn Receiver.new(range: Int, window: Size, limit: u64) -> Receiver {
+  buffer = Resequencer<Int>.new(0, Counter { highest: u64(range - 1) }, window)
+  Receiver { buffer, range, limit }
 }
 
 fn Receiver.number(self, item: Int) -> u64 { u64(item.floor_mod(@range)) }
@@ -18,7 +20,7 @@ fn Receiver.number(self, item: Int) -> u64 { u64(item.floor_mod(@range)) }
 // Makes room for an item, inserts it, and pops whatever is ready.
 fn Receiver.receive(edit self, item: Int) {
   number = @number(item)
-  @events.extend(@buffer.make_room_for(number))
+  @events.extend(@buffer.make_room_for(number, @limit))
   @buffer.insert(number, item) catch reason { @refused.push((item, reason)) }
   while @buffer.pop() is some((its_number, ready)) { @events.push(:released(its_number, ready)) }
 }
@@ -38,7 +40,7 @@ fn Receiver.all_but(self, lost: [Int], count: Size) -> List<Event<Int>> {
 }
 
 test "two lost items don't put the stream out of order" {
-  var receiver = Receiver(range: 16, window: 7)
+  var receiver = Receiver(range: 16, window: 7, limit: 3)
   for item in 0..18 {
     if item != 0 and item != 7 { receiver.receive(item) }
   }
@@ -49,7 +51,7 @@ test "two lost items don't put the stream out of order" {
 }
 
 test "one straggler doesn't come out twice or stop the stream" {
-  var receiver = Receiver(range: 256, window: 8)
+  var receiver = Receiver(range: 256, window: 8, limit: 16)
   for item in 0..130 { receiver.receive(item) }
   for item in [1, 130, 131] { receiver.receive(item) }
   receiver.flush()
@@ -75,7 +77,7 @@ test "no loss or delay within the bounds harms a stream" (link: Link, steps: Lis
   window = largest - Int(link.window) % largest
   limit = 1 + Int(link.limit) % largest
   delay = link.range - window - limit
-  var receiver = Receiver(link.range, window), furthest = -1, wanted = Set<Int>()
+  var receiver = Receiver(link.range, window, u64(limit)), furthest = -1, wanted = Set<Int>()
   for step in steps {
     next = receiver.passed()
     oldest = next - delay

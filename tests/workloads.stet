@@ -19,7 +19,7 @@ pub fn long_stream(count: Size) {
     _ = buffer.missing()
     _ = buffer.skip_gap()
     _ = buffer.skip_to(buffer.counter.after(start, 20))
-    _ = buffer.make_room_for(buffer.counter.after(start, 100))
+    _ = buffer.make_room_for(buffer.counter.after(start, 100), limit: 64)
     _ = if start == 0 { buffer.restart(64) } else { buffer.flush() }
   }
 }
@@ -84,7 +84,9 @@ pub fn get_nowhere(n: Size) {
     _ = buffer.pop()
     _ = buffer.skip_to(0)
     _ = buffer.skip_to(1 << 31) catch _ {}
-    _ = buffer.make_room_for(1)
+    _ = buffer.make_room_for(1, limit: 1)
+    _ = buffer.make_room_for(u64(2 * n), limit: u64(n))
+    _ = buffer.make_room_for(u64(n), limit: 1 << 31) catch _ {}
     _ = buffer.restart(1 << 32) catch _ {}
   }
 }
@@ -129,7 +131,7 @@ pub fn keep_a_backlog(n: Size) {
       _ = buffer.missing()
       _ = buffer.pop()
       _ = buffer.skip_to(buffer.next)
-      _ = buffer.make_room_for(u64(position))
+      _ = buffer.make_room_for(u64(position), limit: 1)
       _ = buffer.refusal(u64(position))
       buffer.insert(u64(position), position)
     }
@@ -149,7 +151,7 @@ pub fn skip_one_at_a_time(n: Size) {
 pub fn slide_window(n: Size) {
   var buffer = stretched(n)
   for number in n..3 * n {
-    _ = buffer.make_room_for(u64(number))
+    _ = buffer.make_room_for(u64(number), limit: 1)
     buffer.insert(u64(number), number)
   }
 }
@@ -158,6 +160,7 @@ pub fn slide_window(n: Size) {
 pub fn jump_far(n: Size) {
   var buffer = empty(n)
   for jump in 1..=n { _ = buffer.skip_to(u64(jump * n)) }
+  for jump in n + 2..2 * n { _ = buffer.make_room_for(u64(jump * n), limit: u64(2 * n)) }
 }
 
 // Once a long stream has ended, short ones don't pay for the storage that it left.
