@@ -161,6 +161,39 @@ spec fn is_live(setup: Setup, calls: [Call]) -> Bool {
     }
 }
 
+// This says what would hurt any receiver that makes room for each arrival, even one that also gives
+// up on gaps when it likes, as the voice demo does.
+pub proof fn receiver_is_never_outrun(log: Log, setup: Setup, calls: [Call]) {
+  require setup.is_valid(), keeps_law(log, setup, calls), keeps_to_limit(setup, calls)
+
+  claim is_in_sequence(log.events, setup)
+
+  // Every item that arrives comes out, unless the buffer had really moved past it by then.
+  claim every at, call in calls {
+    if call is :push_in(position, _) and position >= ideal_after(setup, calls[..at]).next {
+      is_released(log.events, position)
+    }
+  }
+
+  ideal_keeps_up(setup, calls)
+}
+
+// Each arrival makes room with a valid limit. It's at most the range less the window and that limit
+// behind `next`, and at most that limit after the furthest arrival so far.
+spec fn keeps_to_limit(setup: Setup, calls: [Call]) -> Bool {
+  last = calls.last() else return true
+  earlier = calls[..calls.size - 1]
+  keeps_to_limit(setup, earlier)
+    and if last is :push_in(position, limit) {
+      setup.allows(limit)
+        and ideal_after(setup, earlier).next - position
+          <= setup.counter.size() - setup.window - limit
+        and position - frontier(earlier) < limit
+    } else {
+      last is not :arrive(_)
+    }
+}
+
 // The position just after the furthest that has been pushed in.
 spec fn frontier(calls: [Call]) -> Int {
   last = calls.last() else return 0
@@ -518,4 +551,20 @@ proof fn ideal_follows_frontier(setup: Setup, calls: [Call]) {
   }
 
   if calls.size > 0 { ideal_follows_frontier(setup, calls[..calls.size - 1]) }
+}
+
+proof fn ideal_keeps_up(setup: Setup, calls: [Call]) {
+  spec ideal = ideal_after(setup, calls)
+
+  require setup.is_valid(), keeps_to_limit(setup, calls)
+
+  claim is_timely(setup, calls)
+  claim frontier(calls) <= ideal.next + setup.window
+  claim every at, call in calls {
+    if call is :push_in(position, _) and position >= ideal_after(setup, calls[..at]).next {
+      ideal.accepted.has(position)
+    }
+  }
+
+  if calls.size > 0 { ideal_keeps_up(setup, calls[..calls.size - 1]) }
 }

@@ -298,6 +298,12 @@ pub fn Resequencer.make_room_for(edit self, number: u64, limit: u64) -> List<Eve
     }
   }
 
+  // No number costs more than the limit, and an old item within the bound on delay costs nothing.
+  claim if succeeds { count <= limit }
+  claim if succeeds and before.is_behind(number, before.counter.size() - before.window - limit) {
+    count == 0 and @reason_to_refuse(number) is not none
+  }
+
   if limit > @counter.max_window() { fail LimitTooLarge {} }
   if not @counter.has(number) { return [] }
   offset = @counter.distance(@next, number)
@@ -443,6 +449,12 @@ pub spec fn Resequencer.reason_to_refuse(self, number: Int) -> Refusal? {
   }
 
   if 2 * offset < @counter.size() { :beyond_window } else { :late }
+}
+
+// It takes 1 to `delay` steps to count from this number to `next`.
+pub spec fn Resequencer.is_behind(self, number: Int, delay: Int) -> Bool {
+  @counter.lowest <= number <= @counter.highest
+    and any steps in 1..=delay { @counter.number_after(number, steps) == @next }
 }
 
 // A span's numbers come before the offset `end`, and no item is held for any of them.
