@@ -143,6 +143,62 @@ test "the longest jump on a 64-bit counter is reported at once" {
     == [:skipped(span(top, top)), :released(0, "a"), :skipped(span(1, top / 2 - 2))]
 }
 
+// A buffer for 8 bits, with a window of 8, that expects 0 and holds 2.
+fn holding_two() -> Resequencer<Text> {
+  var buffer = Resequencer<Text>.new(0, Counter.of_bits(8), 8)
+  buffer.insert(2, "a")
+  buffer
+}
+
+test "making room moves as far as the limit, and never part of the way" {
+  var buffer = holding_two()
+  expect buffer.make_room_for(24, limit: 16) == [] and buffer.make_room_for(8, limit: 0) == []
+  expect buffer.make_room_for(23, limit: 16)
+    == [:skipped(span(0, 1)), :released(2, "a"), :skipped(span(3, 15))]
+  expect buffer.next == 16
+}
+
+test "a limit must be smaller than half the range, whatever the number" {
+  var buffer = holding_two()
+  for number in [u64(23), 3, 300] {
+    expect buffer.make_room_for(number, limit: 128) fails LimitTooLarge {}
+  }
+
+  expect buffer.make_room_for(300, limit: 127) == [] and buffer.make_room_for(135, limit: 127) == []
+  expect buffer.make_room_for(134, limit: 127)
+    == [:skipped(span(0, 1)), :released(2, "a"), :skipped(span(3, 126))]
+  expect buffer.next == 127
+}
+
+expect "{LimitTooLarge {}}" == "the limit must be smaller than half the counter's range"
+
+test "room is made within the limit, even for a number that insert calls late" {
+  var buffer = Resequencer<Text>.new(250, Counter { lowest: 1, highest: 255 }, 100)
+  buffer.insert(252, "a")
+  expect buffer.refusal(144) == :late
+  expect buffer.make_room_for(145, limit: 50) == []
+  expect buffer.make_room_for(144, limit: 50) == [
+    :skipped(span(250, 251)),
+    :released(252, "a"),
+    :skipped(span(253, 255)),
+    :skipped(span(1, 44)),
+  ]
+
+  expect buffer.next == 45
+  buffer.insert(144, "b")
+}
+
+test "the largest limit on a 64-bit counter makes room at once" {
+  top = u64.max_value()
+  half: u64 = 1 << 63
+  var buffer = Resequencer<Text>.new(top - 1, Counter.of_bits(64), 4)
+  expect buffer.make_room_for(half, limit: each(half, top)) fails LimitTooLarge {}
+  expect buffer.make_room_for(half + 1, limit: half - 1) == []
+  expect buffer.make_room_for(half, limit: half - 1)
+    == [:skipped(span(top - 1, top)), :skipped(span(0, half - 4))]
+  expect buffer.next == half - 3
+}
+
 test "a flush stops after the last item, and the stream can carry on from there" {
   var buffer = buffer_at(0)
   buffer.insert(0, "a")

@@ -45,6 +45,31 @@ test "a reset that arrives twice doesn't play a frame twice" {
   expect heard(twice + twice) == ["play 700 once"]
 }
 
+test "a stray packet that's far ahead is dropped, and every real frame is played" {
+  stray_at = each(0..5)
+  var inputs = List<Input>(), expected = List<Text>()
+  for at in 0..5 {
+    number = u16.wrap(65_534 + at)
+    if at == stray_at {
+      inputs.push(:packet(0, number +% 20_000, "stray"))
+      expected.push("drop {number +% 20_000}: this number is ahead of the window")
+    }
+
+    inputs.extend([:packet(0, number, "frame {at}"), :tick])
+    expected.push("play {number} frame {at}")
+  }
+
+  var stdout = FakeStdout.new()
+  with Console = edit stdout { run(inputs) }
+  expect stdout.out.utf8_lossy() == expected.join("\n") + "\n"
+}
+
+test "one packet pushes out at most 3,000 frames" {
+  expect heard([:sender_reset(1, 0), :packet(1, 3007, "in reach")])
+    == ["silence for 0-2999", "silence for 3000-3006", "play 3007 in reach"]
+  expect heard([:sender_reset(1, 0), :packet(1, 3008, "too far")]) == []
+}
+
 // What else may turn up during stream 2: packets of the streams on either side, and repeats of the
 // resets so far.
 type Stray = old_packet(u16) | early_packet(u16) | old_reset(u16) | same_reset

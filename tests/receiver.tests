@@ -59,6 +59,17 @@ test "one straggler doesn't come out twice or stop the stream" {
   expect receiver.events == receiver.all_but([], 132)
 }
 
+test "two lost items don't outrun the largest window of a 16-bit counter" {
+  var receiver = Receiver(range: 65_536, window: 32_767, limit: 1000)
+  for item in 0..70_000 {
+    if item != 0 and item != 32_767 { receiver.receive(item) }
+  }
+
+  receiver.flush()
+  expect receiver.refused == []
+  expect receiver.events == receiver.all_but([0, 32_767], 70_000)
+}
+
 // Counters are small, so that most runs wrap.
 type Range = Int where 3 <= it <= 40
 data Link { range: Range, window: u8, limit: u8 }
