@@ -60,7 +60,7 @@ These calls give up on missing numbers. Each returns a list of `:released(number
 |-|-|
 | `skip_gap()` | To the end of the first gap, if there is one. |
 | `skip_to(number)` | To `number`, which may be beyond the window. It fails if that's late or outside the counter. |
-| `make_room_for(number)` | Just far enough to bring a number that's beyond the window into it. |
+| `make_room_for(number, limit)` | Just far enough to make `number` the last of the window, if that's a move of 1 to `limit` numbers, even where `insert` calls it late. Otherwise it doesn't move at all. It fails with `LimitTooLarge` unless `limit`, which may be 0, is smaller than half the range. |
 | `flush()` | Past the last item that is held. If you know where the stream ends, `skip_to` the number after that, which also reports a lost tail. |
 | `restart(first)` | It flushes, and then expects a new stream that starts at `first`. |
 
@@ -68,15 +68,38 @@ A `Span` is the numbers `first..=last`. It never wraps, so a gap across the wrap
 
 ## What you have to keep to
 - **Bound the delay.** An item that is more than `range - window` numbers behind `next` can be
-  mistaken for a new one. If you pass arrivals to `make_room_for`, the bound is half the range,
-  and one item that breaks it can make the buffer skip nearly half a cycle that hasn't been sent.
-- **Keep up with the sender.** A number that is half the range or more ahead of `next` looks late,
-  even to `make_room_for`. Unless you then move the buffer on, it refuses everything until the
-  counter comes round, and releases the new cycle's items out of order with those that it holds.
-  With the largest window, two lost items are enough. So keep the window plus the longest run of
-  losses under half the range, or give up on gaps before the sender gets that far.
+  mistaken for a new one. If you pass arrivals to `make_room_for`, the bound is
+  `range - window - limit`, and one item that breaks it can make the buffer skip up to `limit`
+  numbers that haven't been sent.
+- **Bound the sender's lead.** If you rely on `make_room_for` to keep up, nothing may arrive more
+  than `limit` after the furthest arrival so far. At first, that's the number before `first`.
 - **Keep streams apart.** After `restart`, the buffer can't tell an old stream's stragglers from the
   new one's items. Have the sender label its streams, and drop the others, as the voice demo does.
+
+### Choosing a limit
+A number alone can't say whether it's ahead or behind, so the limit decides: whatever you add to the
+lead comes off the delay. Make it larger than the longest run of items that may be lost or overtaken
+on your link, and check that `range - window - limit` still covers your longest delay. If it
+doesn't, you need a smaller window or a wider counter. Go no higher than you need, since one corrupt
+number can skip that many. With a limit of 0, the buffer never makes room.
+
+The voice demo has 16 bits, a window of 8 and a limit of 3,000. So it survives 2,999 losses in a
+row, which is a minute of 20 ms frames, and a straggler that's 62,528 behind.
+
+### After a longer outage
+Once the sender is out of the limit's reach, `make_room_for` does nothing, and `insert` refuses each
+arrival as `:beyond_window` or `:late`. Left alone, that lasts until the counter comes round, and
+then the new cycle's items come out of order with those that are held. So it's up to you to move on:
+
+1. Make sure that the sender has really moved, since a straggler is refused in just the same way. Go
+   by a timestamp, a message from the sender, or a run of refused arrivals with consecutive numbers
+   that's longer than stragglers could explain.
+2. Call `skip_to(number)` with the latest arrival's number. It releases what's held, and reports the
+   rest as skipped.
+3. If that fails with `:late`, the sender is half a cycle or more ahead. Call `restart(number)`,
+   which releases what's held but doesn't report the numbers after it.
+4. Insert that arrival, and carry on. Items from before the outage still have to keep to the bound
+   on delay, counted from the new `next`.
 
 ## Costs
 The buffer keeps one slot for each number from `next` to the furthest item that is held, so at most
@@ -95,7 +118,10 @@ reordered one 20 to 30 ns.
 - Every number that a call moves past is reported once, in order. It's released with its own item
   if one was held, and is skipped otherwise. The items after it stay as they were.
 - Each call moves exactly as far as the tables above say, and only the five that give up can skip.
+- `make_room_for` never moves past more than `limit` numbers. A number that's 1 to
+  `range - window - limit` behind `next` doesn't move the buffer, and is still refused afterward.
 - `new` and `restart` fail exactly when a setting is invalid, and give a reason that applies.
+  `make_room_for` fails exactly when its limit is too large, and then changes nothing.
 - An item is accepted exactly when its number is in the window and isn't held already. Otherwise
   the reason is the right one, and nothing changes.
 - `missing` lists exactly the numbers that are absent before the furthest item, in order, once each.
@@ -113,14 +139,18 @@ However items are dropped, repeated or reordered, and however often the counter 
 - The buffer moves exactly as far as the tables say, and reports every other number as skipped.
 
 The last three assume that no arrival is more than `range - window` behind `next`, or a whole cycle
-ahead of it, and that one which is passed to `make_room_for` is at most half the range behind. They
-also assume that nothing from one stream arrives during another.
+ahead of it, and that one which is passed to `make_room_for` is at most `range - window - limit`
+behind. They also assume that nothing from one stream arrives during another.
+
+**A receiver that passes every arrival to `make_room_for`,** and keeps to both bounds, gets its
+items in order and at most once each, however it pops, skips and flushes. Every item that arrives
+comes out, unless the buffer had really moved past it by then.
 
 **A live receiver,** which passes every arrival to `make_room_for` and otherwise only pops, never
 skips past the furthest item that has arrived. It loses no arrival, unless one that's at least a
-window later came first. That assumes that each arrival is at most half the range behind the
-frontier, and less than half the range minus the window ahead of it. The frontier is the number
-after the furthest arrival so far. The voice demo also skips on each tick, so this doesn't cover it.
+window later came first. That assumes that each arrival is at most `limit` after the furthest
+arrival so far, and at most `range - window - limit` behind the number after that furthest one. The
+voice demo also skips on each tick, so this doesn't cover it.
 
 **Types of item.** Stet proves generic code for one type at a time. The claims about each call are
 proved for Int, Text, Str, `Int?` and an uncopyable record (tests/importer.stet), and those about
@@ -142,8 +172,10 @@ or a whole cycle of steps.
   peak given above (test/costs.sh). A new buffer takes none, and once it has grown, `insert` asks
   for no more.
 - Each call's work grows as the section on costs says. The same script counts it at two sizes.
-- Neither bound on delay could be any looser.
-- Tasks can share a buffer as the batch demo does, and the voice demo keeps its streams apart.
+- Neither bound on delay could be any looser, and nor could the bound on the sender's lead.
+- The advice for a longer outage brings a stream back.
+- Tasks can share a buffer as the batch demo does. The voice demo keeps its streams apart, and drops
+  a stray that's past its limit.
 
 Tests also compare every call's exact answer with a plain model, and run streams of ten million
 items. The times in nanoseconds were only measured.

@@ -70,6 +70,26 @@ test "two lost items don't outrun the largest window of a 16-bit counter" {
   expect receiver.events == receiver.all_but([0, 32_767], 70_000)
 }
 
+test "after an outage that outruns the limit, README.md's advice brings the stream back" {
+  var receiver = Receiver(range: 64, window: 4, limit: 8)
+  receiver.receive(1)
+
+  // Whatever the reason that's given, three items in a row are refused and change nothing.
+  resumed = each(12..61)
+  for item in resumed..resumed + 3 { receiver.receive(item) }
+  expect receiver.refused.size == 3 and receiver.events == []
+
+  item = resumed + 2
+  number = receiver.number(item)
+  events = receiver.buffer.skip_to(number) catch :late { receiver.buffer.restart(number) }
+  held: List<Event<Int>> = [:skipped(Span { first: 0, last: 0 }), :released(1, 1)]
+  lost: List<Event<Int>> = [:skipped(Span { first: 2, last: number - 1 })]
+  expect events == if item < 32 { held + lost } else { held }
+
+  for later in item..item + 100 { receiver.receive(later) }
+  expect receiver.events == receiver.all_but([], item + 100)[item..]
+}
+
 // Counters are small, so that most runs wrap.
 type Range = Int where 3 <= it <= 40
 data Link { range: Range, window: u8, limit: u8 }
