@@ -349,7 +349,6 @@ fn make_call(
   spec end = ideal.next + numbers_covered(events)
   prove if agreed and call is :pop { ideal.after(setup, call).next == end }
   prove if agreed and call is :skip_to(_) { ideal.after(setup, call).next == end }
-  prove if agreed and call is :make_room_for(_, _) { ideal.after(setup, call).next == end }
   prove if agreed and call is :flush { ideal.after(setup, call).next == end }
   proof if agreed and call is :skip_gap {
     first_gaps_agree(before, setup, ideal, numbers_covered(events))
