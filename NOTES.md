@@ -7,12 +7,13 @@ None.
 1. My items come out in order, each at most once and under the number that I gave it, even when the
    counter wraps, as long as I keep to README.md's bounds.
 2. Every number that the buffer moves past is either released or reported as skipped, exactly once.
-3. An item that was accepted is never lost, and a number is skipped only when I say so.
+3. An item that was accepted is never lost, and a number is skipped only when I say so: by a call
+   that gives up, or by a check once my schedule's deadline for it has come.
 4. A duplicate, a late item or one beyond the window is refused with the right reason, and changes
    nothing. Every other item is accepted.
 5. The list of gaps has every number that is holding up an item, and no others.
 6. The buffer never keeps more slots than its window, whatever arrives, and its memory doesn't grow
-   with the length of a stream.
+   with the length of a stream. With a schedule, memory is still bounded by the window.
 7. My program can import the package and be released, whatever type of item it uses, short of a
    `must finish` one.
 8. Making room never moves past more numbers than my limit.
@@ -22,6 +23,9 @@ None.
     nothing arrives more than `limit` after the furthest arrival so far (at first, the number before
     `first`), my items come out in order, each at most once. None is refused unless the buffer holds
     it or has really moved past it.
+11. A number is asked for only while it's missing, never before it's due, and at most as often as my
+    tries. Within my budget, none that's due is left out.
+12. A check skips exactly the missing numbers whose deadline has come, and loses no accepted item.
 
 ## Other rules
 - To `insert`, `refusal` and `skip_to`, a number that's half a cycle or more ahead of `next` is late.
@@ -31,11 +35,17 @@ None.
 - A refused `skip_to` or `restart` changes nothing.
 - `skip_to(next)`, and `flush` on an empty buffer, do nothing and return no events.
 - After a `flush`, the stream can carry on from `next`. Stragglers from before it are late.
-- `restart` keeps the counter and the window, and doesn't report the numbers between the two streams.
+- `restart` keeps the counter, the window, the schedule and the last check's time, and doesn't report
+  the numbers between the two streams.
 - `make_room_for` ignores a number that is outside the counter, but a limit that's too large fails
   even then.
 - After an outage that's past its limit, the voice demo drops packets until the sender resets or the
   counter comes round.
+- On a buffer that has no schedule, a check fails with `:no_schedule`, and nothing is ever due.
+- A number whose deadline has come is skipped and not asked for, even if a request is due too. The
+  budget doesn't limit skipping.
+- The voice demo asks for a number when it's first missed and once more three ticks later, for at
+  most 8 numbers at a time. Its time counts every tick, even a silent one, and goes on across a reset.
 - A counter needs at least three numbers, since no window fits a smaller one.
 - A counter whose `lowest` is above its `highest`, or a count of bits outside 1 to 64, is the caller's
   bug, and panics.
