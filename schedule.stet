@@ -1,0 +1,67 @@
+// When to ask for a missing number, and when to give up on it.
+//
+// Times are in the caller's unit. One that doesn't fit a u64 never comes, and is none here.
+
+must not panic
+
+pub type Schedule {
+  // How long before the first request for a number.
+  pub readonly wait: u64,
+
+  // How long between requests for it.
+  pub readonly interval: u64,
+
+  // The most requests for one number.
+  pub readonly tries: u64,
+
+  // How long before giving up on a number, or none for never.
+  pub readonly deadline: u64?,
+}
+  claim @interval > 0
+
+// Why `Schedule.new` fails.
+pub data ZeroInterval {}
+
+ZeroInterval is Shown {
+  fn text(self) -> Text { "the interval between requests must be at least 1" }
+}
+
+pub fn Schedule.new(wait: u64, interval: u64, tries: u64, deadline: u64?) -> Schedule
+    fails ZeroInterval {
+  claim succeeds == (interval > 0)
+  claim if succeeds {
+    result.wait == wait
+      and result.interval == interval
+      and result.tries == tries
+      and result.deadline == deadline
+  }
+
+  if interval == 0 { fail ZeroInterval {} }
+  Schedule { wait, interval, tries, deadline }
+}
+
+// What's remembered of one missing number.
+pub data Timer {
+  // The time of the first check that found it missing, or none until there is one.
+  start: u64? = none,
+
+  // How often it has been asked for.
+  requests: u64 = 0,
+
+  // When it was last asked for, if it has been.
+  last_request: u64 = 0,
+}
+
+// When a number is next due to be asked for, if ever.
+pub fn Timer.request_time(self, schedule: Schedule) -> u64? {
+  start = try @start
+  if @requests >= schedule.tries { return none }
+  if @requests == 0 { return start.checked_add(schedule.wait) }
+  @last_request.checked_add(schedule.interval)
+}
+
+// When a number is given up on, if ever.
+pub fn Timer.deadline_time(self, schedule: Schedule) -> u64? {
+  start = try @start
+  start.checked_add(try schedule.deadline)
+}
