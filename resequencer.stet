@@ -12,7 +12,9 @@ pub module
 // test/importer.sh makes such a release.
 
 import ./counter as counting
+import ./schedule as scheduling
 import ./span as spanning
+import ./timers { Timers }
 
 // The numbers that a sender uses, such as `Counter.of_bits(16)` or
 // `Counter { lowest: 1, highest: 255 }`.
@@ -20,6 +22,13 @@ pub type Counter = counting.Counter
 
 // The numbers from `first` to `last`, including both. A gap across the wrap is two spans.
 pub type Span = spanning.Span
+
+// When to ask for a missing number and when to give up on it, such as
+// `Schedule.new(wait: 10, interval: 30, tries: 2, deadline: 100)`.
+pub type Schedule = scheduling.Schedule
+
+// Why `Schedule.new` fails.
+pub type ZeroInterval = scheduling.ZeroInterval
 
 // What became of the numbers that the buffer moved past.
 pub type Event<T> = released(u64, T) | skipped(Span)
@@ -58,6 +67,24 @@ LimitTooLarge is Shown {
   fn text(self) -> Text { "the limit must be smaller than half the counter's range" }
 }
 
+// What a check did.
+pub data Checked<T> {
+  // What became of the numbers that it moved past.
+  events: List<Event<T>>,
+}
+
+// Why a check fails.
+pub type CheckError = no_schedule | time_went_back
+
+CheckError is Shown {
+  fn text(self) -> Text {
+    match self {
+      :no_schedule => "the buffer was made without a schedule"
+      :time_went_back => "this time is before the last check's"
+    }
+  }
+}
+
 pub type Resequencer<T> {
   pub readonly counter: Counter,
 
@@ -73,6 +100,9 @@ pub type Resequencer<T> {
   // One slot for each number from `next` to the furthest item that is held. Slots go by distance
   // from `next`, and not by the number itself, so the window needn't divide the counter's range.
   slots: Deque<T?>,
+
+  // Only a buffer with a schedule has these. They're boxed so that the others don't carry them.
+  timers: Box<Timers>?,
 }
   claim @counter.has(@next) and 1 <= @window and 2 * @window < @counter.size()
   claim @slots.size <= @window
@@ -98,7 +128,19 @@ pub fn Resequencer.new(first: u64, counter: Counter, window: Size) -> Resequence
   if window == 0 { fail :empty_window }
   if window > counter.max_window() { fail :window_too_large }
   if not counter.has(first) { fail :first_outside_counter }
-  Resequencer { counter, window, next: first, size: 0, slots: Deque() }
+  Resequencer { counter, window, next: first, size: 0, slots: Deque(), timers: none }
+}
+
+// Makes an empty buffer whose `check` asks for resends and gives up on gaps, on a schedule.
+pub fn Resequencer.with_schedule(
+  first: u64,
+  counter: Counter,
+  window: Size,
+  schedule: Schedule,
+) -> Resequencer<T> fails SetupError {
+  var buffer = Resequencer<T>.new(first, counter, window)
+  buffer.timers = Box.of(Timers.new(schedule))
+  buffer
 }
 
 // Why an item with this number would be refused now, or none if it would be accepted. Ask before
@@ -141,7 +183,9 @@ pub fn Resequencer.insert(edit self, number: u64, take item: T) fails Refusal {
   offset = Int(@counter.distance(@next, number))
   if offset < @slots.size {
     @slots[offset] = item
+    if edit @timers is some(timers) { timers.remove(Span { first: number, last: number }) }
   } else {
+    if edit @timers is some(timers) { timers.add(@counter, @next, @slots.size, offset) }
     while @slots.size < offset {
       invariant every at: Int { identical(@held(at), before.held(at)) }
 
@@ -345,6 +389,16 @@ pub fn Resequencer.restart(edit self, first: u64) -> List<Event<T>> fails SetupE
   events
 }
 
+// Starts a clock for each missing number that has none, and gives up on those whose deadline has
+// come. Call it after each arrival and on a timer. A failure changes nothing.
+pub fn Resequencer.check(edit self, now: u64) -> Checked<T> fails CheckError {
+  edit timers = @timers else fail :no_schedule
+  if now < timers.last_check { fail :time_went_back }
+  timers.start_clocks(now)
+  furthest = timers.furthest_expired(@counter, @next) else return Checked { events: [] }
+  Checked { events: @advance(Int(furthest) + 1) }
+}
+
 // Moves past `count` numbers, releasing the items that are held and skipping the rest.
 fn Resequencer.advance(edit self, count: Int) -> List<Event<T>> {
   spec before = old self
@@ -399,6 +453,8 @@ fn Resequencer.skip(edit self, limit: Int) -> Span {
       prove before.held(done) is none and @slots[0] is none
       _ = @slots.pop_front()
     }
+
+    if edit @timers is some(timers) { timers.remove(span) }
   }
 
   @next = @counter.after(@next, span.size())
