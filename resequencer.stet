@@ -71,6 +71,9 @@ LimitTooLarge is Shown {
 pub data Checked<T> {
   // What became of the numbers that it moved past.
   events: List<Event<T>>,
+
+  // The numbers to ask the sender for, in sequence order.
+  requests: List<Span>,
 }
 
 // Why a check fails.
@@ -389,14 +392,16 @@ pub fn Resequencer.restart(edit self, first: u64) -> List<Event<T>> fails SetupE
   events
 }
 
-// Starts a clock for each missing number that has none, and gives up on those whose deadline has
-// come. Call it after each arrival and on a timer. A failure changes nothing.
-pub fn Resequencer.check(edit self, now: u64) -> Checked<T> fails CheckError {
+// Starts a clock for each missing number that has none, gives up on those whose deadline has come,
+// and asks for up to `budget` of those that are due. Call it after each arrival and on a timer. A
+// failure changes nothing.
+pub fn Resequencer.check(edit self, now: u64, budget: u64) -> Checked<T> fails CheckError {
   edit timers = @timers else fail :no_schedule
   if now < timers.last_check { fail :time_went_back }
   timers.start_clocks(now)
-  furthest = timers.furthest_expired(@counter, @next) else return Checked { events: [] }
-  Checked { events: @advance(Int(furthest) + 1) }
+  events = @advance(timers.count_to_pass(@counter, @next))
+  edit remaining = @timers else never
+  Checked { events, requests: remaining.ask(@counter, @next, budget) }
 }
 
 // Moves past `count` numbers, releasing the items that are held and skipping the rest.

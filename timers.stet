@@ -4,7 +4,7 @@
 // items that are held. They're in no order, so that one can end in constant time.
 import ./counter { Counter }
 import ./schedule { Schedule, Timer }
-import ./span { Span }
+import ./span { Span, spans_of }
 
 pub type Timers {
   pub readonly schedule: Schedule,
@@ -35,15 +35,39 @@ pub fn Timers.start_clocks(edit self, now: u64) {
   }
 }
 
-// How far ahead of `next` the furthest number is whose deadline has come, if there is one.
-pub fn Timers.furthest_expired(self, counter: Counter, next: u64) -> u64? {
-  var furthest: u64? = none
+// How far `next` has to move to be just past the furthest number whose deadline has come.
+pub fn Timers.count_to_pass(self, counter: Counter, next: u64) -> Int {
+  var count = 0
   for number, timer in @by_number {
     if timer.deadline_time(@schedule) is some(time) and time <= @last_check {
-      offset = counter.distance(next, number)
-      furthest = max(furthest else offset, offset)
+      count = max(count, Int(counter.distance(next, number)) + 1)
     }
   }
 
-  furthest
+  count
+}
+
+// Asks for the numbers that are due, in sequence order from `next`, up to the budget.
+pub fn Timers.ask(edit self, counter: Counter, next: u64, budget: u64) -> List<Span> {
+  // A check that can't ask for anything shouldn't pay for a sort.
+  if budget == 0 { return [] }
+  var due = @due_numbers()
+  due.sort_by(number => counter.distance(next, number))
+  if u64(due.size) > budget { due.truncate(Int(budget)) }
+  for number in due {
+    edit timer = @by_number[number]
+    timer.requests += 1
+    timer.last_request = @last_check
+  }
+
+  spans_of(due)
+}
+
+fn Timers.due_numbers(self) -> List<u64> {
+  var due = List<u64>()
+  for number, timer in @by_number {
+    if timer.request_time(@schedule) is some(time) and time <= @last_check { due.push(number) }
+  }
+
+  due
 }

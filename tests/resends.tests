@@ -11,13 +11,14 @@ fn holding(numbers: [u64], first: u64 = 0, schedule: Schedule = usual()) -> Rese
 }
 
 // Makes a check, and puts all that it returns into words.
-fn check(edit buffer: Resequencer<u64>, now: u64) -> Text {
-  checked = buffer.check(now)
-  words = checked.events.map(event => match event {
+fn check(edit buffer: Resequencer<u64>, now: u64, budget: u64 = 1000) -> Text {
+  checked = buffer.check(now, budget)
+  var words = checked.events.map(event => match event {
     :released(_, item) => "released {item}"
     :skipped(span) => "skipped {span}"
   })
 
+  if not checked.requests.is_empty() { words.push("ask {checked.requests}") }
   words.join(", ")
 }
 
@@ -31,14 +32,14 @@ test "a schedule doesn't excuse bad settings" {
 test "a buffer without a schedule can't be checked" {
   var buffer = Resequencer<u64>.new(0, Counter.of_bits(8), 16)
   buffer.insert(1, 1)
-  expect buffer.check(0) fails :no_schedule
+  expect buffer.check(0, budget: 0) fails :no_schedule
 }
 
 test "a check moves just past the furthest number whose deadline has come, across the wrap" {
   var buffer = holding([255, 2], first: 253)
-  _ = buffer.check(1000)
+  _ = buffer.check(1000, budget: 0)
   buffer.insert(5, 5)
-  _ = buffer.check(1099)
+  _ = buffer.check(1099, budget: 0)
   expect buffer.next == 253
   expect check(edit buffer, 1100) == "skipped 253-254, released 255, skipped 0-1"
   expect buffer.pop() == (2, 2) and "{buffer.missing()}" == "[3-4]"
@@ -46,7 +47,7 @@ test "a check moves just past the furthest number whose deadline has come, acros
 
 test "a number that arrives has no deadline" {
   var buffer = holding([3])
-  _ = buffer.check(0)
+  _ = buffer.check(0, budget: 0)
   for number in [u64(1), 2] { buffer.insert(number, number) }
   expect check(edit buffer, 100) == "skipped 0"
   expect buffer.size == 3
@@ -59,11 +60,57 @@ test "a deadline of 0 gives up in the check that first sees a gap" {
 
 test "a time before the last check's is refused, and starts no clock" {
   var buffer = holding([])
-  _ = buffer.check(50)
+  _ = buffer.check(50, budget: 0)
   buffer.insert(1, 1)
-  expect buffer.check(49) fails :time_went_back
-  _ = buffer.check(50)
-  _ = buffer.check(149)
+  expect buffer.check(49, budget: 0) fails :time_went_back
+  _ = buffer.check(50, budget: 0)
+  _ = buffer.check(149, budget: 0)
   expect buffer.next == 0
   expect check(edit buffer, 150) == "skipped 0"
+}
+
+test "a number that arrives isn't asked for again, and its neighbors keep their turn" {
+  var buffer = holding([5])
+  expect check(edit buffer, 0) == "" and check(edit buffer, 10) == "ask [0-4]"
+  buffer.insert(2, 2)
+  expect check(edit buffer, 39) == "" and check(edit buffer, 40) == "ask [0-1, 3-4]"
+}
+
+test "a number that's out of tries stays missing" {
+  tries = u64(each(0, 1, 3))
+  var buffer = holding([1], schedule: Schedule(wait: 0, interval: 1, tries, deadline: none))
+  for now in u64(0)..10 {
+    expect check(edit buffer, now) == if now < tries { "ask [0]" } else { "" }
+  }
+
+  expect "{buffer.missing()}" == "[0]"
+}
+
+test "the budget goes to the earliest numbers, even if later ones have waited longer" {
+  var buffer = holding([4], schedule: Schedule(wait: 0, interval: 1, tries: 2, deadline: none))
+  expect check(edit buffer, 0, budget: 2) == "ask [0-1]"
+  expect check(edit buffer, 1, budget: 3) == "ask [0-2]"
+  expect check(edit buffer, 1, budget: u64.max_value()) == "ask [3]"
+}
+
+test "a number in the next cycle starts afresh, even with no check in between" {
+  var buffer = Resequencer<u64>.with_schedule(0, Counter.of_bits(3), 3, usual())
+  buffer.insert(1, 1)
+  expect check(edit buffer, 0) == "" and check(edit buffer, 10) == "ask [0]"
+  buffer.insert(0, 0)
+  expect buffer.pop() == (0, 0) and buffer.pop() == (1, 1)
+  for number in u64(2)..=7 {
+    buffer.insert(number, number)
+    expect buffer.pop() == (number, number)
+  }
+
+  buffer.insert(1, 1)
+  expect check(edit buffer, 100) == "" and check(edit buffer, 110) == "ask [0]"
+}
+
+test "requests are split at the wrap of a 64-bit counter" {
+  top = u64.max_value()
+  var buffer = Resequencer<u64>.with_schedule(top - 1, Counter.of_bits(64), 16, usual())
+  buffer.insert(2, 2)
+  expect check(edit buffer, 0) == "" and check(edit buffer, 10) == "ask [{top - 1}-{top}, 0-1]"
 }
