@@ -404,6 +404,13 @@ pub fn Resequencer.check(edit self, now: u64, budget: u64) -> Checked<T> fails C
   Checked { events, requests: remaining.ask(@counter, @next, budget) }
 }
 
+// The earliest time at which a request or a deadline is due, if one ever is. If that's past, or a
+// missing number has no clock yet, it's the last check's time, or 0 before any.
+pub fn Resequencer.next_check(self) -> u64? {
+  timers = try @timers
+  timers.next_check()
+}
+
 // Moves past `count` numbers, releasing the items that are held and skipping the rest.
 fn Resequencer.advance(edit self, count: Int) -> List<Event<T>> {
   spec before = old self

@@ -71,3 +71,20 @@ fn Timers.due_numbers(self) -> List<u64> {
 
   due
 }
+
+// The earliest time at which a check would have anything to do, but not before the last one.
+pub fn Timers.next_check(self) -> u64? {
+  var earliest: u64? = none
+  for _, timer in @by_number {
+    if timer.start is none { return @last_check }
+    earliest = earlier(earliest, timer.request_time(@schedule))
+    earliest = earlier(earliest, timer.deadline_time(@schedule))
+  }
+
+  max(try earliest, @last_check)
+}
+
+fn earlier(a: u64?, b: u64?) -> u64? {
+  time = a else return b
+  min(time, b else time)
+}

@@ -29,10 +29,11 @@ test "a schedule doesn't excuse bad settings" {
   expect Resequencer<u64>.with_schedule(256, bits, 16, usual()) fails :first_outside_counter
 }
 
-test "a buffer without a schedule can't be checked" {
+test "a buffer without a schedule can't be checked, and nothing is ever due" {
   var buffer = Resequencer<u64>.new(0, Counter.of_bits(8), 16)
   buffer.insert(1, 1)
   expect buffer.check(0, budget: 0) fails :no_schedule
+  expect buffer.next_check() is none
 }
 
 test "a check moves just past the furthest number whose deadline has come, across the wrap" {
@@ -113,4 +114,59 @@ test "requests are split at the wrap of a 64-bit counter" {
   var buffer = Resequencer<u64>.with_schedule(top - 1, Counter.of_bits(64), 16, usual())
   buffer.insert(2, 2)
   expect check(edit buffer, 0) == "" and check(edit buffer, 10) == "ask [{top - 1}-{top}, 0-1]"
+}
+
+test "a gap is asked for twice, and then given up on" {
+  var buffer = holding([3])
+  expect buffer.next_check() == 0
+  expect check(edit buffer, 1000) == "" and buffer.next_check() == 1010
+  buffer.insert(1, 1)
+  expect check(edit buffer, 1009) == ""
+  expect check(edit buffer, 1010) == "ask [0, 2]"
+  expect check(edit buffer, 1010) == ""
+  expect check(edit buffer, 1040) == "ask [0, 2]" and buffer.next_check() == 1100
+  expect check(edit buffer, 1099) == ""
+  expect check(edit buffer, 1100) == "skipped 0, released 1, skipped 2"
+  expect buffer.next_check() is none and buffer.pop() == (3, 3)
+}
+
+test "each gap has its own clock, and a late check asks once" {
+  var buffer = holding([2])
+  expect check(edit buffer, 0) == ""
+  buffer.insert(5, 5)
+  expect check(edit buffer, 50) == "ask [0-1]" and buffer.next_check() == 60
+  expect check(edit buffer, 80) == "ask [0-1, 3-4]"
+  expect check(edit buffer, 100) == "skipped 0-1" and buffer.next_check() == 110
+  expect check(edit buffer, 500) == "released 2, skipped 3-4"
+}
+
+test "numbers that the budget leaves out stay due, and use no try" {
+  var buffer = holding([3], first: 253)
+  expect check(edit buffer, 0) == ""
+  expect check(edit buffer, 10, budget: 4) == "ask [253-255, 0]" and buffer.next_check() == 10
+  expect check(edit buffer, 10, budget: 0) == ""
+  expect check(edit buffer, 20, budget: 4) == "ask [1-2]" and buffer.next_check() == 40
+  expect check(edit buffer, 50) == "ask [253-255, 0-2]"
+}
+
+test "making room ends only the timers that it passes, and a restart keeps the time" {
+  var buffer = holding([4])
+  expect check(edit buffer, 0) == "" and check(edit buffer, 10) == "ask [0-3]"
+  expect "{buffer.make_room_for(17, limit: 8)}" == "[skipped(0-1)]"
+  buffer.insert(17, 17)
+  expect check(edit buffer, 40) == "ask [2-3]" and check(edit buffer, 50) == "ask [5-16]"
+  _ = buffer.restart(0)
+  expect buffer.next_check() is none
+  buffer.insert(4, 4)
+  expect buffer.check(49, budget: 1000) fails :time_went_back
+  expect buffer.next_check() == 50
+  expect check(edit buffer, 100) == "" and check(edit buffer, 110) == "ask [0-3]"
+}
+
+test "a time beyond a u64 never comes" {
+  top = u64.max_value()
+  var buffer = holding([1])
+  expect check(edit buffer, top - 19) == ""
+  expect check(edit buffer, top - 9) == "ask [0]" and buffer.next_check() is none
+  expect check(edit buffer, top) == ""
 }
