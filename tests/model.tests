@@ -1,8 +1,22 @@
 // Compares the buffer with a plain model, on generated calls. The model counts positions that never
 // wrap, keeps its items in a Map, and shares no code with the buffer.
-import resequencer { Counter, Event, LimitTooLarge, Refusal, Resequencer, Span }
+import resequencer {
+  CheckError, Counter, Event, LimitTooLarge, Refusal, Resequencer, Schedule, Span,
+}
 
-type Model { lowest: u64, range: Int, window: Int, position: Int, items: Map<Int, Int> = Map() }
+type Model {
+  lowest: u64,
+  range: Int,
+  window: Int,
+  position: Int,
+  items: Map<Int, Int> = Map(),
+  schedule: Schedule? = none,
+  last_check: u64 = 0,
+
+  // When each position's clock started, and every request, since the stream began.
+  starts: Map<Int, u64> = Map(),
+  requests: List<(Int, u64)> = [],
+}
 
 fn Model.number(self, position: Int) -> u64 { @lowest + u64(position % @range) }
 
@@ -36,10 +50,16 @@ fn joined(span: Span, number: u64) -> Span? {
   if i128(span.last) + 1 == i128(number) { Span { first: span.first, last: number } } else { none }
 }
 
-fn Model.missing(self) -> List<Span> {
+fn Model.gaps(self) -> List<Int> {
+  end = @items.keys().max() else @position
+  List.filled_by(end - @position, ahead => @position + ahead).filter(at => not @items.has(at))
+}
+
+fn Model.missing(self) -> List<Span> { @spans(@gaps()) }
+
+fn Model.spans(self, positions: [Int]) -> List<Span> {
   var spans = List<Span>()
-  for position in @position..(@items.keys().max() else @position) {
-    if @items.has(position) { continue }
+  for position in positions {
     number = @number(position)
     if spans.last() is some(span) and joined(span, number) is some(longer) {
       spans[spans.size - 1] = longer
@@ -95,6 +115,50 @@ fn Model.flush(edit self) -> List<Event<Int>> {
   @move_to(furthest + 1)
 }
 
+// The times at which a position is due to be asked for and given up on. They don't overflow, so one
+// that's past a u64 is just later than any check.
+fn Model.request_time(self, schedule: Schedule, position: Int) -> i128? {
+  asked = @requests.filter(((at, _)) => at == position)
+  if u64(asked.size) >= schedule.tries { return none }
+  (_, last) = asked.last() else return i128(@starts[position]) + i128(schedule.wait)
+  i128(last) + i128(schedule.interval)
+}
+
+fn Model.deadline_time(self, schedule: Schedule, position: Int) -> i128? {
+  i128(@starts[position]) + i128(try schedule.deadline)
+}
+
+fn has_come(time: i128?, now: u64) -> Bool { time is some(at) and at <= i128(now) }
+
+fn Model.check(edit self, now: u64, budget: u64) -> (List<Event<Int>>, List<Span>) {
+  schedule = @schedule else fail CheckError.no_schedule
+  if now < @last_check { fail CheckError.time_went_back }
+  @last_check = now
+  for position in @gaps() {
+    if not @starts.has(position) { @starts[position] = now }
+  }
+
+  expired = @gaps().filter(position => has_come(@deadline_time(schedule, position), now))
+  events = @move_to(expired.last().map(furthest => furthest + 1) else @position)
+  var asked = List<Int>()
+  for position in @gaps() {
+    if u64(asked.size) < budget and has_come(@request_time(schedule, position), now) {
+      asked.push(position)
+      @requests.push((position, now))
+    }
+  }
+
+  (events, @spans(asked))
+}
+
+fn Model.next_check(self) -> u64? {
+  schedule = try @schedule
+  if @gaps().any(position => not @starts.has(position)) { return @last_check }
+  times = @gaps().filter_map(position => @request_time(schedule, position))
+    + @gaps().filter_map(position => @deadline_time(schedule, position))
+  u64.of(max(try times.min(), i128(@last_check)))
+}
+
 // Counters are small, so that most runs wrap. They sit at the bottom or the top of a u64.
 type Range = Int where 3 <= it <= 20
 type Place = from_zero | from_one | at_the_top
@@ -134,6 +198,36 @@ fn Model.limit(self, limit: Limit) -> u64 {
   }
 }
 
+// A time, a duration or a count. Most are small, so that they often tie.
+type Amount = small(u8) | tiny(u8) | near_the_top(u8)
+
+fn Amount.value(self) -> u64 {
+  match self {
+    :small(amount) => u64(amount % 16)
+    :tiny(amount) => u64(amount % 3)
+    :near_the_top(less) => u64.max_value() - u64(less % 16)
+  }
+}
+
+data Settings { wait: Amount, interval: Amount, tries: Amount, deadline: Amount? }
+
+fn Settings.schedule(self) -> Schedule {
+  deadline = @deadline.map(amount => amount.value())
+  Schedule(@wait.value(), max(@interval.value(), 1), @tries.value(), deadline)
+}
+
+// The time of a check: soon after the last, when the buffer says or just before, or any at all.
+type Time = soon(u8) | when_due | just_before_due | exactly(Amount)
+
+fn Model.time(self, time: Time) -> u64 {
+  match time {
+    :soon(later) => @last_check.saturating_add(u64(later % 8))
+    :when_due => @next_check() else @last_check
+    :just_before_due => (@next_check() else @last_check).saturating_sub(1)
+    :exactly(amount) => amount.value()
+  }
+}
+
 type Step =
   | insert(List<Pick>)
   | pop
@@ -142,11 +236,40 @@ type Step =
   | make_room_for(Pick, Limit)
   | flush
   | restart(Pick)
+  | check(Time, Amount)
 
 test "the buffer agrees with the model" (setup: Setup, steps: List<Step>) {
-  var model = setup.model(), serial = 0
+  compare(setup.model(), steps)
+}
+
+// A round makes some gaps and checks on them before it takes any other step, since few lists of
+// steps would let a gap last until it's due.
+data Round { picks: List<Pick>, checks: List<(Time, Amount)>, step: Step }
+
+test "a buffer with a schedule agrees with the model" (
+  setup: Setup,
+  settings: Settings,
+  rounds: List<Round>,
+) {
+  var steps = List<Step>()
+  for round in rounds {
+    steps.push(:insert(round.picks))
+    for (time, budget) in round.checks { steps.push(:check(time, budget)) }
+    steps.push(round.step)
+  }
+
+  compare(Model { ..setup.model(), schedule: settings.schedule() }, steps)
+}
+
+fn compare(take model: Model, steps: [Step]) {
+  var serial = 0
   counter = Counter { lowest: model.lowest, highest: model.number(model.range - 1) }
-  var buffer = Resequencer<Int>.new(model.number(model.position), counter, model.window)
+  start = model.number(model.position)
+  var buffer = match model.schedule {
+    some(schedule) => Resequencer<Int>.with_schedule(start, counter, model.window, schedule)
+    none => Resequencer<Int>.new(start, counter, model.window)
+  }
+
   for step in steps {
     match step {
       :insert(picks) => for pick in picks {
@@ -187,14 +310,27 @@ test "the buffer agrees with the model" (setup: Setup, steps: List<Step>) {
         if model.find(first) is some(position) {
           expect buffer.restart(first) == model.flush()
           model.position = position
+          model.starts.clear()
+          model.requests.clear()
         } else {
           expect buffer.restart(first) fails :first_outside_counter
         }
+      }
+      :check(time, budget) => {
+        now = model.time(time)
+        expected = model.check(now, budget.value()) catch reason {
+          expect buffer.check(now, budget.value()) fails CheckError(given) and given == reason
+          continue
+        }
+
+        checked = buffer.check(now, budget.value())
+        expect (checked.events, checked.requests) == expected
       }
     }
 
     expect buffer.next == model.number(model.position)
     expect buffer.size == model.items.size
     expect buffer.missing() == model.missing()
+    expect buffer.next_check() == model.next_check()
   }
 }
