@@ -1,6 +1,6 @@
 // A voice receiver. It reorders packets, asks for the missing ones, and plays one frame on each
 // tick of the sound card. A frame that's still missing in its turn is given up on.
-import resequencer { Counter, Event, Resequencer }
+import resequencer { Counter, Event, Resequencer, Schedule }
 
 // The sender starts a new stream at each reset, and counts them. Each message names its stream.
 type Stream = u32
@@ -9,7 +9,10 @@ type Input = packet(Stream, u16, Text) | tick | sender_reset(Stream, u16)
 // The most frames that one packet may push out. After a longer outage, the sender has to reset.
 const jump_limit: u64 = 3000
 
-fn receive(edit buffer: Resequencer<Text>, number: u16, sound: Text) {
+// The most frames to ask for at once.
+const request_budget: u64 = 8
+
+fn receive(edit buffer: Resequencer<Text>, number: u16, sound: Text, now: u64) {
   // Live sound can't wait, so a packet beyond the window pushes the oldest numbers out. Within the
   // limit that trusts its number, so authenticate a real packet first.
   play(buffer.make_room_for(number, jump_limit))
@@ -18,8 +21,13 @@ fn receive(edit buffer: Resequencer<Text>, number: u16, sound: Text) {
     return
   }
 
-  gaps = buffer.missing()
-  if not gaps.is_empty() { Console.print("ask again for {gaps}") }
+  check(edit buffer, now)
+}
+
+fn check(edit buffer: Resequencer<Text>, now: u64) {
+  checked = buffer.check(now, request_budget)
+  play(checked.events)
+  if not checked.requests.is_empty() { Console.print("ask again for {checked.requests}") }
 }
 
 fn tick(edit buffer: Resequencer<Text>) {
@@ -41,14 +49,22 @@ fn play(events: [Event<Text>]) {
 }
 
 fn run(inputs: [Input]) {
-  var buffer = Resequencer<Text>.new(first: 65_534, counter: Counter.of_bits(16), window: 8)
-  var current: Stream = 0
+  // Time is counted in ticks. There's no deadline, since a frame is given up on in its turn.
+  schedule = Schedule.new(wait: 0, interval: 3, tries: 2, deadline: none)
+  counter = Counter.of_bits(16)
+  var buffer = Resequencer<Text>.with_schedule(first: 65_534, counter, window: 8, schedule)
+  var current: Stream = 0, now: u64 = 0
   for input in inputs {
     // The buffer only sees numbers, so it's up to us to keep other streams away from it.
     match input {
-      :packet(stream, number, sound) if stream == current => receive(edit buffer, number, sound)
+      :packet(stream, number, sound) if stream == current =>
+        receive(edit buffer, number, sound, now)
       :packet(stream, number, _) => Console.print("drop {number}: it's from stream {stream}")
-      :tick => tick(edit buffer)
+      :tick => {
+        tick(edit buffer)
+        now += 1
+        check(edit buffer, now)
+      }
       :sender_reset(stream, first) => if stream > current {
         current = stream
         play(buffer.restart(first))

@@ -6,7 +6,6 @@ test "the call is played in order, with silence for what was lost" {
   expect code == 0
   expect stdout.out.utf8_lossy().lines() == [
     "ask again for [65535, 0]",
-    "ask again for [0]",
     "drop 65535: an item with this number is already held",
     "play 65534 can",
     "play 65535 you",
@@ -21,14 +20,39 @@ test "the call is played in order, with silence for what was lost" {
   ]
 }
 
-// What the listener hears.
-fn heard(inputs: [Input]) -> List<Text> {
+fn printed(inputs: [Input]) -> List<Text> {
   var stdout = FakeStdout.new()
   with Console = edit stdout { run(inputs) }
-  printed = stdout.out.utf8_lossy()
-  printed.lines()
-    .filter(line => line.starts_with("play") or line.starts_with("silence"))
-    .map(line => copy line)
+  text = stdout.out.utf8_lossy()
+  text.lines().map(line => copy line)
+}
+
+// What the listener hears.
+fn heard(inputs: [Input]) -> List<Text> {
+  printed(inputs).filter(line => line.starts_with("play") or line.starts_with("silence"))
+}
+
+test "a gap is asked for at once, and what's left of it three ticks later" {
+  packets: List<Input> = [:packet(0, 65_534, "a"), :packet(0, 4, "b"), :packet(0, 5, "c")]
+  expect printed(packets + List.filled(8, Input.tick)) == [
+    "ask again for [65535, 0-3]",
+    "play 65534 a",
+    "silence for 65535",
+    "silence for 0",
+    "ask again for [1-3]",
+    "silence for 1",
+    "silence for 2",
+    "silence for 3",
+    "play 4 b",
+    "play 5 c",
+  ]
+}
+
+test "a stream after a reset is asked for on the same schedule" {
+  ticks = List.filled(7, Input.tick)
+  reset: List<Input> = [:sender_reset(1, 0), :packet(1, 7, "a")]
+  expect printed(ticks + reset + ticks).filter(line => line.starts_with("ask"))
+    == ["ask again for [0-6]", "ask again for [3-6]"]
 }
 
 test "a straggler from before a reset doesn't silence the new stream" {
