@@ -23,7 +23,7 @@ expect_at_most() {
 }
 
 # The most memory that's ever held doesn't depend on the length of a stream or on an unused window.
-for workload in long_stream never_empty nearly_idle; do
+for workload in long_stream never_empty nearly_idle long_schedule never_checked; do
   measure $workload 1000
   small=$heap
   measure $workload 1000000
@@ -36,10 +36,17 @@ for window in 1024 1025 65537; do
   expect_at_most "bytes for a window of $window" "$heap" $((3 * 16 * window + 100))
 done
 
+# With a schedule, each missing number takes up to 160 bytes more.
+for window in 1024 1026 65538; do
+  measure all_missing $window
+  expect_at_most "bytes for $window with a schedule" "$heap" $(((3 * 16 + 160) * window + 200))
+done
+
 # Sixteen times the size should take 16 times the work, where quadratic work would take 256 times.
 for workload in full_window fill_backward get_nowhere list_gaps skip_each_gap skip_one_at_a_time \
   slide_window jump_far end_streams keep_a_backlog \
-  list_gaps_while_stalled skip_gap_before_each_pop; do
+  list_gaps_while_stalled skip_gap_before_each_pop \
+  check_while_stalled check_after_filling skip_with_timers; do
   measure $workload 1024
   small=$work
   measure $workload 16384

@@ -1,5 +1,5 @@
 // Runs long streams and large windows through the built package, which generated tests don't reach.
-import resequencer { Counter, Event, Resequencer }
+import resequencer { Counter, Event, Resequencer, Schedule }
 
 // Checks what comes out. Each item is its own position in the stream.
 type Receiver { range: Int, position: Int = 0, released: Int = 0 }
@@ -63,9 +63,54 @@ fn many_gaps(gaps: Size) {
   Console.print("{gaps} gaps in {Clock.monotonic() - started}")
 }
 
+// Holds a million items behind two losses, and checks after each arrival.
+fn stalled_on_schedule() {
+  started = Clock.monotonic()
+  schedule = Schedule.new(wait: 10, interval: 30, tries: 2, deadline: none)
+  var buffer = Resequencer<u64>.with_schedule(0, Counter.of_bits(32), 1_000_000, schedule)
+  var log = List<Text>(), due: u64? = none
+  for number in u64(1)..1_000_000 {
+    if number == 500_000 { continue }
+    buffer.insert(number, number)
+    checked = buffer.check(number, budget: 1000)
+    if not checked.events.is_empty() { panic("the check at {number} gave up") }
+    if checked.requests.is_empty() == (due == number) { panic("the wrong time was due") }
+    for span in checked.requests { log.push("{span} at {number}") }
+    due = buffer.next_check()
+  }
+
+  if log != ["0 at 11", "0 at 41", "500000 at 500011", "500000 at 500041"] { panic("asked {log}") }
+  elapsed = Clock.monotonic() - started
+  if elapsed >= 10s { panic("the checks took {elapsed}") }
+  Console.print("a million checks in {elapsed}")
+}
+
+// Loses every other item, asks for each twice, and gives up on them all in one check.
+fn many_timers(gaps: Size) {
+  started = Clock.monotonic()
+  schedule = Schedule.new(wait: 0, interval: 1, tries: 2, deadline: 3)
+  var buffer = Resequencer<Int>.with_schedule(0, Counter.of_bits(32), 2 * gaps, schedule)
+  var receiver = Receiver { range: 1 << 32 }, requests = 0
+  for position in reverse 0..gaps { buffer.insert(u64(2 * position + 1), 2 * position + 1) }
+  for now in u64(0)..=3 {
+    checked = buffer.check(now, budget: u64.max_value())
+    receiver.handle(checked.events)
+    for at, span in checked.requests {
+      if span.first != u64(2 * at) or span.size() != 1 { panic("{span} was asked for out of turn") }
+      requests += 1
+    }
+  }
+
+  receiver.drain(edit buffer)
+  if requests != 2 * gaps or receiver.released != gaps { panic("a gap wasn't dealt with") }
+  Console.print("{gaps} timers in {Clock.monotonic() - started}")
+}
+
 fn main() {
   stream(bits: 16, window: 64, block: 8, blocks: 1_250_000)
   stream(bits: 16, window: 32_767, block: 10_000, blocks: 1000)
   stream(bits: 32, window: 1 << 22, block: 1 << 21, blocks: 5)
   many_gaps(1_000_000)
+  stalled_on_schedule()
+  many_timers(1_000_000)
 }

@@ -1,5 +1,5 @@
 // Work for test/costs.sh to measure. Each function takes the size that the script varies.
-import resequencer { Counter, Resequencer }
+import resequencer { Counter, Resequencer, Schedule }
 
 // A stream of `count` items that own memory, which makes every call and meets every refusal.
 pub fn long_stream(count: Size) {
@@ -31,6 +31,48 @@ pub fn never_empty(count: Size) {
     buffer.insert(u64(position % 65_536), "sound".repeat(20))
     if position >= 63 { _ = buffer.pop() }
   }
+}
+
+fn scheduled(window: Size, deadline: u64? = none) -> Resequencer<Int> {
+  schedule = Schedule.new(wait: 10, interval: 30, tries: 2, deadline)
+  Resequencer<Int>.with_schedule(0, Counter.of_bits(32), window, schedule)
+}
+
+// A stream of `count` items with a schedule, in which timers end in every way that they can.
+pub fn long_schedule(count: Size) {
+  var buffer = scheduled(64, deadline: 50)
+  for round in u64(0)..u64(count / 100) {
+    start = buffer.next
+    for offset in u64(7)..64 by 8 {
+      buffer.insert(start + offset, 0)
+      _ = buffer.check(100 * round + offset, budget: 8)
+    }
+
+    buffer.insert(start + 50, 0)
+    _ = buffer.skip_gap()
+    _ = buffer.skip_to(start + 30)
+    _ = buffer.make_room_for(start + 100, limit: 64)
+    _ = if round % 2 == 0 { buffer.restart(start + 100) } else { buffer.flush() }
+  }
+}
+
+// A stream of `count` items with a schedule that's never checked. The odd ones come early, so
+// there's always a gap.
+pub fn never_checked(count: Size) {
+  var buffer = scheduled(64)
+  buffer.insert(1, 0)
+  for position in 0..count by 2 {
+    buffer.insert(u64(position + 3), 0)
+    buffer.insert(u64(position), 0)
+    while buffer.pop() is not none {}
+  }
+}
+
+// All of a window but its last number is missing, and is asked for.
+pub fn all_missing(window: Size) {
+  var buffer = scheduled(window)
+  buffer.insert(u64(window - 1), 0)
+  for now in [u64(0), 10] { _ = buffer.check(now, budget: u64(window)) }
 }
 
 // Uses every slot of a window, for several turns of it.
@@ -96,8 +138,7 @@ pub fn list_gaps(n: Size) {
   _ = striped(n).missing()
 }
 
-// The first item is lost, and the receiver lists the gaps after each arrival, as the voice demo
-// does.
+// The first item is lost, and the receiver lists the gaps after each arrival.
 pub fn list_gaps_while_stalled(n: Size) {
   var buffer = empty(n)
   for position in 1..n {
@@ -172,4 +213,34 @@ pub fn end_streams(n: Size) {
     _ = buffer.missing()
     _ = buffer.flush()
   }
+}
+
+// Two items are lost, and the receiver checks after each arrival.
+pub fn check_while_stalled(n: Size) {
+  var buffer = scheduled(n)
+  for position in 1..n {
+    if position != n / 2 { buffer.insert(u64(position), position) }
+    _ = buffer.check(u64(position), budget: 8)
+    _ = buffer.next_check()
+  }
+}
+
+// A long gap fills in, but for its ends. Nothing pays for the timers that it once had, even before
+// the next check.
+pub fn check_after_filling(n: Size) {
+  var buffer = scheduled(n)
+  buffer.insert(u64(n - 1), 0)
+  _ = buffer.check(0, budget: 8)
+  for position in 1..n - 2 { buffer.insert(u64(position), position) }
+  for _ in 0..n { _ = buffer.next_check() }
+  for _ in 0..n { _ = buffer.check(1, budget: 8) }
+}
+
+// Calls that pass numbers pay only for the timers that they end.
+pub fn skip_with_timers(n: Size) {
+  var buffer = scheduled(n)
+  for position in 1..n by 2 { buffer.insert(u64(position), position) }
+  _ = buffer.check(0, budget: 8)
+  while not buffer.skip_gap().is_empty() {}
+  for jump in 2..n { _ = buffer.skip_to(u64(jump * n)) }
 }
