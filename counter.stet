@@ -54,3 +54,8 @@ pub spec fn Counter.size(self) -> Int { @highest - @lowest + 1 }
 pub spec fn Counter.number_after(self, number: Int, steps: Int) -> Int {
   if number + steps <= @highest { number + steps } else { number + steps - @size() }
 }
+
+// What claims mean by the distance from one number forward to another.
+pub spec fn Counter.steps(self, from: Int, to: Int) -> Int {
+  if from <= to { to - from } else { to - from + @size() }
+}

@@ -12,8 +12,8 @@ pub module
 // test/importer.sh makes such a release.
 
 import ./counter as counting
-import ./schedule as scheduling
-import ./span as spanning
+import ./schedule as scheduling { Timer }
+import ./span as spanning { numbers_in }
 import ./timers { Timers }
 
 // The numbers that a sender uses, such as `Counter.of_bits(16)` or
@@ -112,6 +112,22 @@ pub type Resequencer<T> {
   claim @slots.size == 0 or @slots[@slots.size - 1] is not none
   claim @size == @slots.count(slot => slot is not none)
 
+  // With a schedule, each missing number has a timer, and no other number has.
+  claim if @timers is not none {
+    every number: u64 { (@timer(number) is not none) == @is_missing(number) }
+  }
+
+  // Gaps only open at the far end, so deadlines come in sequence order.
+  claim every number: u64, later: u64 {
+    if @timer(number) is some(timer)
+        and @timer(later)?.start is some(later_start)
+        and @offset_of(number) < @offset_of(later) {
+      timer.start is some(start) and start <= later_start
+    }
+  }
+
+  claim every pub method except [check] { @keeps_timers(old self) }
+
 // Makes an empty buffer that expects `first`. It takes no memory until items arrive.
 pub fn Resequencer.new(first: u64, counter: Counter, window: Size) -> Resequencer<T>
     fails SetupError {
@@ -119,7 +135,10 @@ pub fn Resequencer.new(first: u64, counter: Counter, window: Size) -> Resequence
   claim terminates
   claim never allocates
   claim succeeds == (counter.lowest <= first <= counter.highest and 0 < 2 * window < counter.size())
-  claim if succeeds { result.is_fresh(first, counter, window) }
+  claim if succeeds {
+    result.is_fresh(first, counter, window) and result.timers is none
+  }
+
   claim if fails SetupError(reason) {
     match reason {
       :empty_window => window == 0
@@ -141,6 +160,13 @@ pub fn Resequencer.with_schedule(
   window: Size,
   schedule: Schedule,
 ) -> Resequencer<T> fails SetupError {
+  claim never panics
+  claim terminates
+  claim succeeds == (counter.lowest <= first <= counter.highest and 0 < 2 * window < counter.size())
+  claim if succeeds {
+    result.is_fresh(first, counter, window) and result.schedule() == schedule and result.time() == 0
+  }
+
   var buffer = Resequencer<T>.new(first, counter, window)
   buffer.timers = Box.of(Timers.new(schedule))
   buffer
@@ -196,6 +222,14 @@ pub fn Resequencer.insert(edit self, number: u64, take item: T) fails Refusal {
     }
 
     @slots.push_back(item)
+  }
+
+  // These steps make the proof that each missing number has a timer several times quicker.
+  prove @slots.size == max(before.slots.size, offset + 1) and offset == @offset_of(number)
+  prove every at: Int { (@held(at) is none) == (at != offset and before.held(at) is none) }
+  prove every other: u64 {
+    is_new_gap = @counter.has(other) and before.slots.size <= @offset_of(other) < offset
+    @is_missing(other) == (is_new_gap or (other != number and before.is_missing(other)))
   }
 
   @size += 1
@@ -396,6 +430,78 @@ pub fn Resequencer.restart(edit self, first: u64) -> List<Event<T>> fails SetupE
 // and asks for up to `budget` of those that are due. Call it after each arrival and on a timer. A
 // failure changes nothing.
 pub fn Resequencer.check(edit self, now: u64, budget: u64) -> Checked<T> fails CheckError {
+  spec before = old self
+  spec count = numbers_covered(result.events)
+  spec asked = numbers_in(result.requests)
+
+  claim never panics
+  claim terminates
+  claim succeeds == (before.schedule() is not none and now >= before.time())
+  claim if fails CheckError(reason) {
+    (reason == :no_schedule) == (before.schedule() is none) and identical(self, before)
+  }
+
+  claim if succeeds { @schedule() == before.schedule() and @time() == now }
+
+  // It skips exactly the numbers whose deadline has come, stops just past them, and loses no item.
+  claim if succeeds {
+    before.is_account(result.events, count) and @has_passed(before, count)
+  }
+
+  claim if succeeds {
+    every number: u64 {
+      if before.is_missing(number) {
+        (before.offset_of(number) < count) == before.has_expired(number, now)
+      }
+    }
+  }
+
+  claim if succeeds {
+    count == 0 or (count <= before.slots.size and before.held(count - 1) is none)
+  }
+
+  // It asks only for numbers that are still missing and are due, once each and in order.
+  claim if succeeds {
+    every number in asked { @is_missing(number) and before.is_due(number, now) }
+  }
+
+  claim if succeeds {
+    every j in 0..asked.size {
+      every i in 0..j { @offset_of(asked[i]) < @offset_of(asked[j]) }
+    }
+  }
+
+  // It leaves one out only if the whole budget went to earlier ones.
+  claim if succeeds { asked.size <= budget }
+  claim if succeeds {
+    every number: u64 {
+      if @is_missing(number) and before.is_due(number, now) and not asked.has(number) {
+        asked.size == budget and every other in asked { @offset_of(other) < @offset_of(number) }
+      }
+    }
+  }
+
+  // Requests that could be one span are never two.
+  claim if succeeds {
+    every i in 1..result.requests.size {
+      result.requests[i - 1].last + 1 != result.requests[i].first
+    }
+  }
+
+  // Every timer has a clock afterward, and a try is used for just the numbers that were asked for.
+  claim if succeeds {
+    every number: u64 {
+      if @timer(number) is some(timer) {
+        before.timer(number) is some(was)
+          and if asked.has(number) {
+            timer.follows_request(was.started(now), now)
+          } else {
+            timer == was.started(now)
+          }
+      }
+    }
+  }
+
   edit timers = @timers else fail :no_schedule
   if now < timers.last_check { fail :time_went_back }
   timers.start_clocks(now)
@@ -407,6 +513,13 @@ pub fn Resequencer.check(edit self, now: u64, budget: u64) -> Checked<T> fails C
 // The earliest time at which a request or a deadline is due, if one ever is. If that's past, or a
 // missing number has no clock yet, it's the last check's time, or 0 before any.
 pub fn Resequencer.next_check(self) -> u64? {
+  claim never panics
+  claim terminates
+  claim if result is some(time) { time >= @time() and @has_work(time) }
+  claim every now: u64 {
+    if now >= @time() and @has_work(now) { result is some(time) and time <= now }
+  }
+
   timers = try @timers
   timers.next_check()
 }
@@ -418,11 +531,12 @@ fn Resequencer.advance(edit self, count: Int) -> List<Event<T>> {
   proved require 0 <= count <= @counter.max_window()
 
   claim before.is_account(result, count) and @has_passed(before, count)
+  claim @keeps_timers(before)
 
   var events = List<Event<T>>(), done = 0
   while done < count {
     invariant 0 <= done <= count and @has_passed(before, done)
-    invariant before.is_account(events, done)
+    invariant before.is_account(events, done) and @keeps_timers(before)
     invariant done == count or not before.is_inside_span(done)
 
     if @pop() is some((number, item)) {
@@ -446,7 +560,7 @@ fn Resequencer.skip(edit self, limit: Int) -> Span {
   proved require 1 <= limit <= @counter.max_window() and @held(0) is none
 
   claim result.first == before.next and before.is_gap(result, limit)
-  claim @has_passed(before, count)
+  claim @has_passed(before, count) and @keeps_timers(before)
   claim count == limit or not before.is_inside_span(count)
 
   // With nothing held there are no slots to look at, so a jump of any length takes one step.
@@ -594,6 +708,47 @@ pub spec fn Resequencer.has_passed(self, before: Resequencer<T>, count: Int) -> 
   }
 }
 
+// This number is in the list of gaps.
+pub spec fn Resequencer.is_missing(self, number: u64) -> Bool {
+  @counter.has(number) and @offset_of(number) < @slots.size and @held(@offset_of(number)) is none
+}
+
+pub spec fn Resequencer.schedule(self) -> Schedule? { @timers?.schedule }
+
+// The time of the last check, or 0 before any.
+pub spec fn Resequencer.time(self) -> u64 { @timers?.last_check else 0 }
+
+spec fn Resequencer.timer(self, number: u64) -> Timer? {
+  timers = try @timers
+  timers.by_number.get(number)
+}
+
+// What a check at this time finds of a number, once it has started the clocks.
+pub spec fn Resequencer.is_due(self, number: u64, now: u64) -> Bool {
+  @schedule() is some(schedule)
+    and @timer(number) is some(timer)
+    and timer.started(now).is_due(schedule, now)
+}
+
+pub spec fn Resequencer.has_expired(self, number: u64, now: u64) -> Bool {
+  @schedule() is some(schedule)
+    and @timer(number) is some(timer)
+    and timer.started(now).has_expired(schedule, now)
+}
+
+// A check at this time would start a clock, find a number due or give up on one.
+pub spec fn Resequencer.has_work(self, now: u64) -> Bool {
+  @timers is some(timers) and timers.has_work(now)
+}
+
+// The schedule and the time are as before. So is the timer of each number that's still missing, and
+// one that wasn't missing before starts afresh.
+pub spec fn Resequencer.keeps_timers(self, before: Resequencer<T>) -> Bool {
+  @schedule() == before.schedule() and @time() == before.time() and every number: u64 {
+    if @timer(number) is some(timer) { timer == (before.timer(number) else Timer {}) }
+  }
+}
+
 // How many slots are empty, from an offset on.
 spec fn Resequencer.missing_from(self, offset: Int) -> Int {
   @slots.map(slot => slot is none)[offset..].count(is_empty => is_empty)
@@ -607,4 +762,13 @@ proof fn Resequencer.count_gap(self, start: Int, stop: Int) {
   claim @missing_from(start) == stop - start + @missing_from(stop)
 
   if start < stop { @count_gap(start + 1, stop) }
+}
+
+// However long the stream, there are never more timers than the window has numbers.
+pub proof fn Resequencer.timers_fit_window(self) {
+  claim if @timers is some(timers) { timers.by_number.size <= @window }
+
+  if @timers is some(timers) {
+    pigeonhole_in_range(timers.by_number.keys(), number => @offset_of(number), 0, @window)
+  }
 }

@@ -54,6 +54,10 @@ pub data Timer {
 
 // When a number is next due to be asked for, if ever.
 pub fn Timer.request_time(self, schedule: Schedule) -> u64? {
+  claim every now: u64 {
+    @is_due(schedule, now) == (result is some(time) and time <= now)
+  }
+
   start = try @start
   if @requests >= schedule.tries { return none }
   if @requests == 0 { return start.checked_add(schedule.wait) }
@@ -62,6 +66,31 @@ pub fn Timer.request_time(self, schedule: Schedule) -> u64? {
 
 // When a number is given up on, if ever.
 pub fn Timer.deadline_time(self, schedule: Schedule) -> u64? {
+  claim every now: u64 {
+    @has_expired(schedule, now) == (result is some(time) and time <= now)
+  }
+
   start = try @start
   start.checked_add(try schedule.deadline)
+}
+
+// The claims about a check are written in these terms, whose arithmetic can't overflow.
+
+pub spec fn Timer.is_due(self, schedule: Schedule, now: u64) -> Bool {
+  @start is some(start)
+    and @requests < schedule.tries
+    and now
+      >= if @requests == 0 { start + schedule.wait } else { @last_request + schedule.interval }
+}
+
+pub spec fn Timer.has_expired(self, schedule: Schedule, now: u64) -> Bool {
+  @start is some(start) and schedule.deadline is some(deadline) and now >= start + deadline
+}
+
+// This timer, with a clock that starts now if it has none.
+pub spec fn Timer.started(self, now: u64) -> Timer { Timer { ..self, start: @start else now } }
+
+// This timer is what another becomes when its number is asked for.
+pub spec fn Timer.follows_request(self, before: Timer, now: u64) -> Bool {
+  @start == before.start and @requests == before.requests + 1 and @last_request == now
 }

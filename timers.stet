@@ -4,7 +4,7 @@
 // items that are held. They're in no order, so that one can end in constant time.
 import ./counter { Counter }
 import ./schedule { Schedule, Timer }
-import ./span { Span, spans_of }
+import ./span { Span, numbers_in, spans_of }
 
 pub type Timers {
   pub readonly schedule: Schedule,
@@ -13,6 +13,11 @@ pub type Timers {
   pub readonly last_check: u64,
   pub readonly by_number: Map<u64, Timer>,
 }
+  // No number is asked for more often than the schedule allows.
+  claim every _, timer in @by_number { timer.requests <= @schedule.tries }
+  claim every _, timer in @by_number {
+    if timer.start is some(start) { start <= @last_check }
+  }
 
 pub fn Timers.new(schedule: Schedule) -> Timers {
   Timers { schedule, last_check: 0, by_number: Map() }
@@ -20,15 +25,64 @@ pub fn Timers.new(schedule: Schedule) -> Timers {
 
 // Adds a timer with no clock yet for each number that's `start..stop` ahead of `next`.
 pub fn Timers.add(edit self, counter: Counter, next: u64, start: Size, stop: Size) {
-  for offset in start..stop { @by_number[counter.after(next, u64(offset))] = Timer {} }
+  spec before = old self
+
+  proved require counter.has(next) and start <= stop <= counter.max_window()
+
+  claim never panics
+  claim @schedule == before.schedule and @last_check == before.last_check
+  claim every number: u64 {
+    if counter.has(number) and start <= counter.steps(next, number) < stop {
+      @by_number.get(number) == Timer {}
+    } else {
+      @by_number.get(number) == before.by_number.get(number)
+    }
+  }
+
+  for offset in start..stop {
+    invariant every number: u64 {
+      if counter.has(number) and start <= counter.steps(next, number) < offset {
+        @by_number.get(number) == Timer {}
+      } else {
+        @by_number.get(number) == before.by_number.get(number)
+      }
+    }
+
+    @by_number[counter.after(next, u64(offset))] = Timer {}
+  }
 }
 
 pub fn Timers.remove(edit self, span: Span) {
-  for done in 0..span.size() { @by_number.swap_remove(span.first + done) }
+  spec before = old self
+
+  claim never panics
+  claim @schedule == before.schedule and @last_check == before.last_check
+  claim every number: u64 {
+    @by_number.get(number)
+      == if span.first <= number <= span.last { none } else { before.by_number.get(number) }
+  }
+
+  for done in 0..span.size() {
+    invariant every number: u64 {
+      @by_number.get(number)
+        == if 0 <= number - span.first < done { none } else { before.by_number.get(number) }
+    }
+
+    @by_number.swap_remove(span.first + done)
+  }
 }
 
 // Begins a check. Each timer that has no clock gets one.
 pub fn Timers.start_clocks(edit self, now: u64) {
+  spec before = old self
+
+  proved require now >= @last_check
+
+  claim never panics
+  claim @schedule == before.schedule and @last_check == now
+  claim every number: u64 { @by_number.has(number) == before.by_number.has(number) }
+  claim every number, timer in before.by_number { @by_number.get(number) == timer.started(now) }
+
   @last_check = now
   for _, edit timer in @by_number {
     if timer.start is none { timer.start = now }
@@ -37,6 +91,17 @@ pub fn Timers.start_clocks(edit self, now: u64) {
 
 // How far `next` has to move to be just past the furthest number whose deadline has come.
 pub fn Timers.count_to_pass(self, counter: Counter, next: u64) -> Int {
+  proved require @fit(counter, next)
+
+  claim never panics
+  claim every number: u64 {
+    if @has_expired(number) { counter.steps(next, number) < result }
+  }
+
+  claim result == 0 or any number: u64 {
+    @has_expired(number) and counter.steps(next, number) == result - 1
+  }
+
   var count = 0
   for number, timer in @by_number {
     if timer.deadline_time(@schedule) is some(time) and time <= @last_check {
@@ -49,12 +114,39 @@ pub fn Timers.count_to_pass(self, counter: Counter, next: u64) -> Int {
 
 // Asks for the numbers that are due, in sequence order from `next`, up to the budget.
 pub fn Timers.ask(edit self, counter: Counter, next: u64, budget: u64) -> List<Span> {
+  spec before = old self
+  spec asked = numbers_in(result)
+
+  proved require @fit(counter, next)
+
+  claim never panics
+  claim @schedule == before.schedule and @last_check == before.last_check
+  claim asked.size <= budget and every number in asked { before.is_due(number) }
+  claim every j in 0..asked.size {
+    every i in 0..j {
+      counter.steps(next, asked[i]) < counter.steps(next, asked[j])
+    }
+  }
+
+  claim every number: u64 {
+    if before.is_due(number) and not asked.has(number) {
+      asked.size == budget
+        and every other in asked { counter.steps(next, other) < counter.steps(next, number) }
+    }
+  }
+
+  claim every i in 1..result.size { result[i - 1].last + 1 != result[i].first }
+  claim @has_counted(before, asked)
+
   // A check that can't ask for anything shouldn't pay for a sort.
   if budget == 0 { return [] }
-  var due = @due_numbers()
-  due.sort_by(number => counter.distance(next, number))
-  if u64(due.size) > budget { due.truncate(Int(budget)) }
-  for number in due {
+  var offsets = @due_numbers().map(number => counter.distance(next, number))
+  offsets.sort()
+  if u64(offsets.size) > budget { offsets.truncate(Int(budget)) }
+  due = offsets.map(offset => counter.after(next, offset))
+  for at, number in due {
+    invariant @has_counted(before, due[..at])
+
     edit timer = @by_number[number]
     timer.requests += 1
     timer.last_request = @last_check
@@ -64,6 +156,12 @@ pub fn Timers.ask(edit self, counter: Counter, next: u64, budget: u64) -> List<S
 }
 
 fn Timers.due_numbers(self) -> List<u64> {
+  claim never panics
+  claim every number: u64 { result.has(number) == @is_due(number) }
+  claim every j in 0..result.size {
+    every i in 0..j { result[i] != result[j] }
+  }
+
   var due = List<u64>()
   for number, timer in @by_number {
     if timer.request_time(@schedule) is some(time) and time <= @last_check { due.push(number) }
@@ -74,6 +172,12 @@ fn Timers.due_numbers(self) -> List<u64> {
 
 // The earliest time at which a check would have anything to do, but not before the last one.
 pub fn Timers.next_check(self) -> u64? {
+  claim never panics
+  claim if result is some(time) { time >= @last_check and @has_work(time) }
+  claim every now: u64 {
+    if now >= @last_check and @has_work(now) { result is some(time) and time <= now }
+  }
+
   var earliest: u64? = none
   for _, timer in @by_number {
     if timer.start is none { return @last_check }
@@ -87,4 +191,41 @@ pub fn Timers.next_check(self) -> u64? {
 fn earlier(a: u64?, b: u64?) -> u64? {
   time = a else return b
   min(time, b else time)
+}
+
+// The claims above are written in these terms.
+
+// Every timer's number is in a window that starts at `next`.
+pub spec fn Timers.fit(self, counter: Counter, next: u64) -> Bool {
+  counter.has(next) and every number, _ in @by_number {
+    counter.has(number) and counter.steps(next, number) < 1 << 56
+  }
+}
+
+pub spec fn Timers.is_due(self, number: u64) -> Bool {
+  @by_number.get(number) is some(timer) and timer.is_due(@schedule, @last_check)
+}
+
+pub spec fn Timers.has_expired(self, number: u64) -> Bool {
+  @by_number.get(number) is some(timer) and timer.has_expired(@schedule, @last_check)
+}
+
+// A check at this time would start a clock, find a number due or give up on one.
+pub spec fn Timers.has_work(self, now: u64) -> Bool {
+  any _, timer in @by_number {
+    timer.start is none or timer.is_due(@schedule, now) or timer.has_expired(@schedule, now)
+  }
+}
+
+// Each of these numbers has used one more try, and the other timers are as they were.
+pub spec fn Timers.has_counted(self, before: Timers, asked: [u64]) -> Bool {
+  every number: u64 {
+    if asked.has(number) {
+      before.by_number.get(number) is some(was)
+        and @by_number.get(number) is some(timer)
+        and timer.follows_request(was, @last_check)
+    } else {
+      @by_number.get(number) == before.by_number.get(number)
+    }
+  }
 }
