@@ -226,7 +226,10 @@ pub fn Resequencer.insert(edit self, number: u64, take item: T) fails Refusal {
 
   // These steps make the proof that each missing number has a timer several times quicker.
   prove @slots.size == max(before.slots.size, offset + 1) and offset == @offset_of(number)
-  prove every at: Int { (@held(at) is none) == (at != offset and before.held(at) is none) }
+  prove every at: Int {
+    (@held(at) is none) == (at != offset and before.held(at) is none)
+  }
+
   prove every other: u64 {
     is_new_gap = @counter.has(other) and before.slots.size <= @offset_of(other) < offset
     @is_missing(other) == (is_new_gap or (other != number and before.is_missing(other)))

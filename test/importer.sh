@@ -41,6 +41,9 @@ got 0, lost 1
 got 2
 lost 3, got 4
 lost 5-6, got 7
+ask for [254, 0]
+due at 10
+lost 254, got 255, lost 0-1
 END
   done
   echo "seat 1"

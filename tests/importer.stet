@@ -1,7 +1,7 @@
 // A user's program, which makes every call with several kinds of item. test/importer.sh releases it
 // from outside the package. Generic code is only proved for the types that it's used with, so this
 // is also what has `stet prove` check each of the buffer's claims for each of these kinds.
-import resequencer { Counter, Event, Resequencer }
+import resequencer { Counter, Event, Resequencer, Schedule }
 
 // README.md says that code under this line can call the buffer.
 must only panic explicitly
@@ -30,6 +30,14 @@ fn make_every_call<T>(kind: Str, make_item: fn() -> T) {
   Console.print(describe(buffer.flush()))
   buffer.insert(7, make_item())
   Console.print(describe(buffer.restart(100)))
+
+  schedule = Schedule.new(wait: 0, interval: 3, tries: 2, deadline: 5)
+  buffer =
+    Resequencer<T>.with_schedule(first: 254, counter: Counter.of_bits(8), window: 8, schedule)
+  for number in [u64(255), 2] { buffer.insert(number, make_item()) }
+  Console.print("ask for {buffer.check(now: 10, budget: 2).requests}")
+  if buffer.next_check() is some(time) { Console.print("due at {time}") }
+  Console.print(describe(buffer.check(now: 15, budget: 2).events))
 }
 
 // A claim of the user's own, which their release has to prove from the package's claims.

@@ -1,9 +1,10 @@
-// Buffers with a schedule, as their user sees them. Each item is its own number.
+// Buffers with a schedule, as their user sees them.
+import random
 import resequencer { Counter, Resequencer, Schedule }
 
 fn usual() -> Schedule { Schedule(wait: 10, interval: 30, tries: 2, deadline: 100) }
 
-// A buffer for 8 bits, with a window of 16, that holds these numbers.
+// A buffer for 8 bits, with a window of 16, that holds these numbers as its items.
 fn holding(numbers: [u64], first: u64 = 0, schedule: Schedule = usual()) -> Resequencer<u64> {
   var buffer = Resequencer<u64>.with_schedule(first, Counter.of_bits(8), 16, schedule)
   for number in numbers { buffer.insert(number, number) }
@@ -169,4 +170,46 @@ test "a time beyond a u64 never comes" {
   expect check(edit buffer, top - 19) == ""
   expect check(edit buffer, top - 9) == "ask [0]" and buffer.next_check() is none
   expect check(edit buffer, top) == ""
+}
+
+// What would hurt a receiver, as the sender would see it. The link loses one packet in ten, resent
+// ones too, and delays the rest. An item is its position in the stream, which wraps many times.
+test "a lossy call asks only for what it lacks, and plays all that it accepted" (seed: u64) {
+  schedule = Schedule(wait: 2, interval: 6, tries: 2, deadline: 20)
+  var buffer = Resequencer<Int>.with_schedule(0, Counter.of_bits(6), 31, schedule)
+  var rng = random.new(seed), in_flight = List<(Int, Int)>()
+  var accepted = Set<Int>(), asked = Map<Int, Int>(), played = List<Int>()
+  for now in 0..300 {
+    var sent: List<Int> = if now < 250 { [now] } else { [] }
+    for (arrival, position) in in_flight {
+      if arrival != now { continue }
+      buffer.insert(u64(position % 64), position) catch _ { continue }
+      accepted.add(position)
+    }
+
+    checked = buffer.check(u64(now), budget: 4)
+    for event in checked.events {
+      if event is :released(_, position) { played.push(position) }
+    }
+
+    while buffer.pop() is some((_, position)) { played.push(position) }
+    for span in checked.requests {
+      for number in span.first..=span.last {
+        // The sender takes a request to mean the latest packet that had this number.
+        position = now - (now - Int(number)).floor_mod(64)
+        asked.increment(position)
+        expect not accepted.has(position) and asked[position] <= 2
+        expect position > (played.last() else -1)
+        sent.push(position)
+      }
+    }
+
+    in_flight.retain(((arrival, _)) => arrival > now)
+    for position in sent {
+      if rng.below(10) > 0 { in_flight.push((now + 1 + rng.below(4), position)) }
+    }
+  }
+
+  // The deadline alone has cleared every gap.
+  expect played == accepted.keys().sorted() and buffer.size == 0
 }
