@@ -1,7 +1,8 @@
 # resequencer
 A bounded resequencing buffer. Numbered items of any type go in as they arrive, and come out in
 sequence, even when the counter wraps. The buffer holds early arrivals, lists the gaps, and gives up
-on one only when you say so. It reports every number that it skips.
+on one only when you say so. It reports every number that it skips. With a schedule, it also tells
+you when to ask for a resend, and gives up at your deadline.
 
 Add it to a program with `stet add PATH/TO/THIS/FOLDER local/resequencer`.
 
@@ -66,6 +67,87 @@ These calls give up on missing numbers. Each returns a list of `:released(number
 
 A `Span` is the numbers `first..=last`. It never wraps, so a gap across the wrap is two spans.
 
+## Asking for resends
+Give the buffer a schedule, and call `check` after each arrival and on a timer. It keeps the timers
+for you, but reads no clock, so times are any `u64` in your own unit.
+
+```stet
+import local/resequencer { Counter, Resequencer, Schedule }
+
+fn check(edit buffer: Resequencer<Text>, now: u64) {
+  checked = buffer.check(now, budget: 32)
+  for event in checked.events {
+    match event {
+      :released(_, item) => Console.print("{now}: {item}")
+      :skipped(span) => Console.print("{now}: lost {span}")
+    }
+  }
+
+  while buffer.pop() is some((_, ready)) { Console.print("{now}: {ready}") }
+  for span in checked.requests { Console.print("{now}: please resend {span}") }
+}
+
+fn main() {
+  schedule = Schedule.new(wait: 10, interval: 30, tries: 2, deadline: 100)
+  var buffer = Resequencer<Text>.with_schedule(first: 0, Counter.of_bits(16), window: 64, schedule)
+  arrivals: List<(u64, u64, Text)> = [(0, 0, "a"), (5, 3, "d"), (35, 1, "b"), (200, 4, "e")]
+  for (now, number, item) in arrivals {
+    // This stands in for a timer, which you'd set to `next_check()` after each check.
+    while buffer.next_check() is some(due) and due < now { check(edit buffer, due) }
+    buffer.insert(number, item) catch reason { Console.print("refused {number}: {reason}") }
+    check(edit buffer, now)
+  }
+}
+```
+```text
+0: a
+15: please resend 1-2
+35: b
+45: please resend 2
+105: lost 2
+105: d
+200: e
+```
+
+**A loss goes unnoticed until a later item arrives.** Only numbers in the list of gaps have timers,
+so if the last items before a pause or the end of a stream are lost, nothing is asked for and no
+deadline comes. If those matter, have the sender follow them with another numbered item, such as a
+heartbeat or an end mark, and repeat that until you acknowledge it.
+
+| Call | What it does |
+|-|-|
+| `Schedule.new(wait, interval, tries, deadline)` | Makes a schedule. It fails with `ZeroInterval` if the interval is 0. The others may be 0, and a deadline of `none` means never. |
+| `Resequencer<T>.with_schedule(first, counter, window, schedule)` | Makes a buffer as `new` does. Every other call works on it, and gives the same answers. |
+| `check(now, budget)` | Takes the steps below, and returns their `events` and `requests`. It fails with `:time_went_back` if `now` is before the last check's time, or with `:no_schedule`, and then changes nothing. |
+| `next_check()` | The earliest time at which a request or a deadline is due, or none. If that's past, or a missing number has no clock yet, it's the last check's time, or 0 before any. |
+
+1. Each missing number that has no clock gets one, starting now.
+2. The buffer moves just past the furthest missing number whose deadline has come, counted from its
+   start. Items after that are left for you to pop.
+3. It asks for the numbers that are due, in sequence order, up to `budget` of them. A number is due
+   `wait` after its start, and then `interval` after it was last asked for, until it's out of tries.
+   Those that are left over stay due and use no try. Requests are spans.
+
+A number's timer ends when it arrives or is passed, by any call. A `restart` keeps the schedule and
+the last check's time. A time past 2^64 - 1 never comes.
+
+### Choosing the settings
+- **wait:** a little longer than your link usually delays an item behind a later one. Any shorter,
+  and you ask for items that are on their way. If it never reorders, use 0.
+- **interval:** a little longer than a round trip, so that an answer can arrive before you ask
+  again.
+- **tries:** more for a worse link. If a fraction `p` of tries go unanswered, about `p` to the power
+  of `tries` of your losses are never made good. With 0, you only get the deadline.
+- **deadline:** the longest that a gap may hold up the items behind it. To give every try time for
+  its answer, make it at least `wait + tries * interval`. With `none`, a number that's out of tries
+  holds them up until you skip it.
+- **budget:** as many numbers as the sender can resend at once. While some are left over,
+  `next_check` says that a check is due already, so pace your timer if the budget is meant to limit
+  a rate. With a budget of 0, a loop like the one above would never end.
+
+Choose a window that holds all that arrives within the deadline. A resent item has to keep to the
+bound on delay below, like any other.
+
 ## What you have to keep to
 - **Bound the delay.** An item that is more than `range - window` numbers behind `next` can be
   mistaken for a new one. If you pass arrivals to `make_room_for`, the bound is
@@ -113,11 +195,17 @@ timer and not for each arrival. The other calls take amortized constant time for
 that they add or pass. On our machine, an item in order took about 6 ns to insert and pop, and a
 reordered one 20 to 30 ns.
 
+A schedule adds a timer for each missing number, so there are never more than `window`. Each takes
+up to 160 bytes at the peak, and amortized constant time to add and to end. `check` and `next_check`
+look at every timer, but at no item that stays held, and a check sorts the numbers that are due. A
+buffer without a schedule allocates nothing for this, and carries only one empty pointer.
+
 ## What's proved
 **Each call,** for any counter, window and state of the buffer:
 - Every number that a call moves past is reported once, in order. It's released with its own item
   if one was held, and is skipped otherwise. The items after it stay as they were.
-- Each call moves exactly as far as the tables above say, and only the five that give up can skip.
+- Each call moves exactly as far as the tables above say, and only `check` and the five that give up
+  can skip.
 - `make_room_for` never moves past more than `limit` numbers. A number that's 1 to
   `range - window - limit` behind `next` doesn't move the buffer, and is still refused afterward.
 - `new` and `restart` fail exactly when a setting is invalid, and give a reason that applies.
@@ -128,6 +216,20 @@ reordered one 20 to 30 ns.
 - In the list that one call returns, a gap is split nowhere but at the wrap.
 - The buffer never has more slots than its window, and `new`, `refusal` and `pop` never allocate.
 - Every call on it ends, and none panics while memory lasts.
+
+**With a schedule,** all of that holds too, and:
+- `Schedule.new` and `with_schedule` fail exactly when a setting is invalid. `check` fails exactly
+  when there's no schedule or time went back, says which, and then changes nothing.
+- Each missing number has a timer and no other has, so there are never more timers than the window.
+  Every call but `check` keeps the schedule, the time and the timers of numbers that stay missing. A
+  number that has just gone missing starts afresh.
+- A check skips exactly the missing numbers whose deadline has come, and stops just past the last.
+- It asks only for numbers that are still missing and are due, once each, in order, and in as few
+  spans as that order allows. It keeps to the budget, and leaves out one that's due only if the
+  whole budget went to earlier ones.
+- Each request uses one try, nothing else does, and no number uses more than the schedule's.
+- `next_check` is the first time, from the last check's on, at which a check would start a clock or
+  find a request or a deadline due. It's none only if there's no such time.
 
 **Whole streams,** from `new` to a last `flush`, with a `restart` between each two (proved.stet).
 However items are dropped, repeated or reordered, and however often the counter wraps:
@@ -140,7 +242,8 @@ However items are dropped, repeated or reordered, and however often the counter 
 
 The last three assume that no arrival is more than `range - window` behind `next`, or a whole cycle
 ahead of it, and that one which is passed to `make_room_for` is at most `range - window - limit`
-behind. They also assume that nothing from one stream arrives during another.
+behind. They also assume that nothing from one stream arrives during another. All four, and the two
+paragraphs below, are about a buffer without a schedule. Whole streams with one are only tested.
 
 **A receiver that passes every arrival to `make_room_for`,** and keeps to both bounds, gets its
 items in order and at most once each, however it pops, skips and flushes. Every item that arrives
@@ -167,11 +270,15 @@ or a whole cycle of steps.
 
 ## What's only tested
 - A program that imports the package can be released, with each of those five types of item, and
-  the example above prints what it shows (test/importer.sh).
+  the examples above print what they show (test/importer.sh).
 - The most memory that's held is the same for a million items as for a thousand, and is within the
   peak given above (test/costs.sh). A new buffer takes none, and once it has grown, `insert` asks
   for no more.
 - Each call's work grows as the section on costs says. The same script counts it at two sizes.
+- With a schedule, memory doesn't grow with the stream either, and a timer takes no more than is
+  said above. A million arrivals, each with a check, take under 10 seconds (test/large.stet).
+- Whole streams with a schedule: over a lossy link, a receiver asks only for what it lacks, and gets
+  every item that it accepted, in order.
 - Neither bound on delay could be any looser, and nor could the bound on the sender's lead.
 - The advice for a longer outage brings a stream back.
 - Tasks can share a buffer as the batch demo does. The voice demo keeps its streams apart, and drops

@@ -19,14 +19,19 @@ release_and_expect() {
   diff "$scratch/expected" "$scratch/printed"
 }
 
-# Prints README.md's block of code in the given language.
+# Prints one of README.md's blocks of code. Takes its language, and which of those it is.
 readme_block() {
-  sed -n "/^\`\`\`$1\$/,/^\`\`\`\$/p" "$package/README.md" | grep -v '^```'
+  awk -v fence="\`\`\`$1" -v wanted="$2" '
+    /^```/ { is_inside = $0 == fence && ++seen == wanted; next }
+    is_inside
+  ' "$package/README.md"
 }
 
-echo "README.md's example"
-readme_block stet > src/main.stet
-readme_block text | release_and_expect
+for example in 1 2; do
+  echo "README.md's example $example"
+  readme_block stet $example > src/main.stet
+  readme_block text $example | release_and_expect
+done
 
 echo "Every call, with each kind of item"
 sed 's|^import resequencer|import local/resequencer|' "$package/tests/importer.stet" > src/main.stet
