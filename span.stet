@@ -26,7 +26,6 @@ pub fn spans_of(numbers: [u64]) -> List<Span> {
   var spans = List<Span>(), start = 0
   for at, number in numbers {
     invariant 0 <= start <= at and (start < numbers.size or at == numbers.size)
-    invariant at < numbers.size or start == at
     invariant numbers_in(spans) == numbers[..start]
     invariant every i in start..=at {
       if i < numbers.size { numbers[i] == numbers[start] + i - start }
@@ -38,7 +37,6 @@ pub fn spans_of(numbers: [u64]) -> List<Span> {
     }
 
     if at + 1 == numbers.size or number.checked_add(1) != numbers[at + 1] {
-      prove numbers_from(numbers[start], number) == numbers[start..at + 1]
       spans.push(Span { first: numbers[start], last: number })
       start = at + 1
     }

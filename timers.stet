@@ -39,17 +39,7 @@ pub fn Timers.add(edit self, counter: Counter, next: u64, start: Size, stop: Siz
     }
   }
 
-  for offset in start..stop {
-    invariant every number: u64 {
-      if counter.has(number) and start <= counter.steps(next, number) < offset {
-        @by_number.get(number) == Timer {}
-      } else {
-        @by_number.get(number) == before.by_number.get(number)
-      }
-    }
-
-    @by_number[counter.after(next, u64(offset))] = Timer {}
-  }
+  for offset in start..stop { @by_number[counter.after(next, u64(offset))] = Timer {} }
 }
 
 pub fn Timers.remove(edit self, span: Span) {
@@ -62,14 +52,7 @@ pub fn Timers.remove(edit self, span: Span) {
       == if span.first <= number <= span.last { none } else { before.by_number.get(number) }
   }
 
-  for done in 0..span.size() {
-    invariant every number: u64 {
-      @by_number.get(number)
-        == if 0 <= number - span.first < done { none } else { before.by_number.get(number) }
-    }
-
-    @by_number.swap_remove(span.first + done)
-  }
+  for done in 0..span.size() { @by_number.swap_remove(span.first + done) }
 }
 
 // Begins a check. Each timer that has no clock gets one.
