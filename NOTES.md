@@ -1,7 +1,10 @@
 # Notes
 
 ## Open questions about the spec
-None.
+- What should `set_window` do when an item is held beyond the new window? The ticket lets the window
+  be smaller, and doesn't mention this case. Dropping the item would break rule 3, keeping it would
+  break rule 6, and the call may not move the buffer. So it fails with `WindowInUse`, which gives the
+  smallest window that would do, and changes nothing.
 
 ## Rules that must always hold
 1. My items come out in order, each at most once and under the number that I gave it, even when the
@@ -13,12 +16,13 @@ None.
    nothing. Every other item is accepted.
 5. The list of gaps has every number that is holding up an item, and no others.
 6. The buffer never keeps more slots than its window, whatever arrives, and its memory doesn't grow
-   with the length of a stream. With a schedule, memory is still bounded by the window.
+   with the length of a stream. With a schedule, memory is still bounded by the window. That's the
+   window in force, however large an earlier one was.
 7. My program can import the package and be released, whatever type of item it uses, short of a
    `must finish` one.
 8. Making room never moves past more numbers than my limit.
 9. An old item that's at most `range - window - limit` behind `next` never moves the buffer and is
-   never accepted.
+   never accepted. That's the window in force when it arrives.
 10. With any valid window, if I make room for every arrival with one limit, keep to that delay, and
     nothing arrives more than `limit` after the furthest arrival so far (at first, the number before
     `first`), my items come out in order, each at most once. None is refused unless the buffer holds
@@ -26,6 +30,8 @@ None.
 11. A number is asked for only while it's missing, never before it's due, and at most as often as my
     tries. Within my budget, none that's due is left out.
 12. A check skips exactly the missing numbers whose deadline has come, and loses no accepted item.
+13. Once a change of window has succeeded, every arrival is judged by the new window.
+14. A change of window that fails gives a reason, and leaves the buffer as it was.
 
 ## Other rules
 - To `insert`, `refusal` and `skip_to`, a number that's half a cycle or more ahead of `next` is late.
@@ -37,6 +43,7 @@ None.
 - After a `flush`, the stream can carry on from `next`. Stragglers from before it are late.
 - `restart` keeps the counter, the window, the schedule and the last check's time, and doesn't report
   the numbers between the two streams.
+- `set_window(0)` fails with `:empty_window` even while items are held.
 - `make_room_for` ignores a number that is outside the counter, but a limit that's too large fails
   even then.
 - After an outage that's past its limit, the voice demo drops packets until the sender resets or the
