@@ -47,7 +47,7 @@ Refusal is Shown {
   }
 }
 
-// Why a buffer can't be started with the given settings.
+// Why a buffer can't have the given settings.
 pub type SetupError = empty_window | window_too_large | first_outside_counter
 
 SetupError is Shown {
@@ -57,6 +57,18 @@ SetupError is Shown {
       :window_too_large => "the window must be smaller than half the counter's range"
       :first_outside_counter => "the first number is outside the counter's range"
     }
+  }
+}
+
+// Why `set_window` fails when an item is held beyond the new window.
+pub data WindowInUse {
+  // The smallest window that has room for every item that is held.
+  needed: Size,
+}
+
+WindowInUse is Shown {
+  fn text(self) -> Text {
+    "the items that are held need a window of at least {@needed}"
   }
 }
 
@@ -147,8 +159,7 @@ pub fn Resequencer.new(first: u64, counter: Counter, window: Size) -> Resequence
     }
   }
 
-  if window == 0 { fail :empty_window }
-  if window > counter.max_window() { fail :window_too_large }
+  check_window(counter, window)
   if not counter.has(first) { fail :first_outside_counter }
   Resequencer { counter, window, next: first, size: 0, slots: Deque(), timers: none }
 }
@@ -170,6 +181,45 @@ pub fn Resequencer.with_schedule(
   var buffer = Resequencer<T>.new(first, counter, window)
   buffer.timers = Box.of(Timers.new(schedule))
   buffer
+}
+
+// Changes the window at once, without moving the buffer. It fails if `new` would refuse this
+// window, or if an item is held beyond it, and then changes nothing.
+pub fn Resequencer.set_window(edit self, window: Size) fails SetupError | WindowInUse {
+  spec before = old self
+
+  claim never panics
+  claim terminates
+  claim succeeds == (0 < 2 * window < before.counter.size() and before.fits_in(window))
+  claim if succeeds {
+    @window == window and @counter == before.counter and @next == before.next
+  }
+
+  claim @size == before.size and every offset: Int { identical(@held(offset), before.held(offset)) }
+  claim every number: u64 { @is_missing(number) == before.is_missing(number) }
+  claim if fails { identical(self, before) }
+  claim if window == 0 { fails SetupError(reason) and reason == :empty_window }
+  claim if 2 * window >= before.counter.size() {
+    fails SetupError(reason) and reason == :window_too_large
+  }
+
+  claim if fails WindowInUse(in_use) {
+    before.fits_in(in_use.needed) and not before.fits_in(in_use.needed - 1)
+  }
+
+  // No change leaves an item waiting for a number that would be refused when it came.
+  claim every number: u64 {
+    if before.is_missing(number) { @reason_to_refuse(number) is none }
+  }
+
+  check_window(@counter, window)
+  if window < @slots.size { fail WindowInUse { needed: @slots.size } }
+  @window = window
+}
+
+fn check_window(counter: Counter, window: Size) fails SetupError {
+  if window == 0 { fail :empty_window }
+  if window > counter.max_window() { fail :window_too_large }
 }
 
 // Why an item with this number would be refused now, or none if it would be accepted. Ask before
@@ -634,6 +684,13 @@ pub spec fn Resequencer.reason_to_refuse(self, number: Int) -> Refusal? {
   }
 
   if 2 * offset < @counter.size() { :beyond_window } else { :late }
+}
+
+// No item is held beyond a window of this size.
+pub spec fn Resequencer.fits_in(self, window: Int) -> Bool {
+  every offset: Int {
+    if offset >= window { @held(offset) is none }
+  }
 }
 
 // It takes 1 to `delay` steps to count from this number to `next`.

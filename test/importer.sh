@@ -45,6 +45,7 @@ lost 255
 got 0, lost 1
 got 2
 lost 3, got 4
+the items that are held need a window of at least 3
 lost 5-6, got 7
 ask for [254, 0]
 due at 10

@@ -29,6 +29,8 @@ fn make_every_call<T>(kind: Str, make_item: fn() -> T) {
   Console.print(describe(buffer.make_room_for(10, limit: 16)))
   Console.print(describe(buffer.flush()))
   buffer.insert(7, make_item())
+  buffer.set_window(2) catch reason { Console.print("{reason}") }
+  buffer.set_window(3)
   Console.print(describe(buffer.restart(100)))
 
   schedule = Schedule.new(wait: 0, interval: 3, tries: 2, deadline: 5)

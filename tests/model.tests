@@ -1,7 +1,8 @@
 // Compares the buffer with a plain model, on generated calls. The model counts positions that never
 // wrap, keeps its items in a Map, and shares no code with the buffer.
 import resequencer {
-  CheckError, Counter, Event, LimitTooLarge, Refusal, Resequencer, Schedule, Span,
+  CheckError, Counter, Event, LimitTooLarge, Refusal, Resequencer, Schedule, SetupError, Span,
+  WindowInUse,
 }
 
 type Model {
@@ -37,6 +38,16 @@ fn Model.insert(edit self, number: u64, item: Int) -> Refusal? {
   if ahead >= @window { return :beyond_window }
   @items[position] = item
   none
+}
+
+fn Model.set_window(edit self, window: Int) {
+  if window == 0 { fail SetupError.empty_window }
+  if 2 * window >= @range { fail SetupError.window_too_large }
+  if @items.keys().max() is some(furthest) and furthest >= @position + window {
+    fail WindowInUse { needed: Size(furthest - @position + 1) }
+  }
+
+  @window = window
 }
 
 fn Model.pop(edit self) -> (u64, Int)? {
@@ -198,6 +209,18 @@ fn Model.limit(self, limit: Limit) -> u64 {
   }
 }
 
+// A new window: a valid one, one that's only just invalid, or any at all.
+type Window = valid(u8) | empty | just_too_large | exactly(Size)
+
+fn Model.new_window(self, window: Window) -> Size {
+  match window {
+    :valid(size) => Size(1 + Int(size) % ((@range - 1) / 2))
+    :empty => 0
+    :just_too_large => Size((@range + 1) / 2)
+    :exactly(size) => size
+  }
+}
+
 // A time, a duration or a count. Most are small, so that they often tie.
 type Amount = small(u8) | tiny(u8) | near_the_top(u8)
 
@@ -237,6 +260,7 @@ type Step =
   | flush
   | restart(Pick)
   | check(Time, Amount)
+  | set_window(Window)
 
 test "the buffer agrees with the model" (setup: Setup, steps: List<Step>) {
   compare(setup.model(), steps)
@@ -326,8 +350,24 @@ fn compare(take model: Model, steps: [Step]) {
         checked = buffer.check(now, budget.value())
         expect (checked.events, checked.requests) == expected
       }
+      :set_window(drawn_window) => {
+        window = model.new_window(drawn_window)
+        model.set_window(window) catch failure {
+          match failure {
+            SetupError(reason) =>
+              expect buffer.set_window(window) fails SetupError(given) and given == reason
+            WindowInUse(reason) =>
+              expect buffer.set_window(window) fails WindowInUse(given) and given == reason
+          }
+
+          continue
+        }
+
+        buffer.set_window(window)
+      }
     }
 
+    expect buffer.window == model.window
     expect buffer.next == model.number(model.position)
     expect buffer.size == model.items.size
     expect buffer.missing() == model.missing()

@@ -1,0 +1,95 @@
+// Changing the window of a running buffer, as its user sees it.
+import resequencer { Counter, Resequencer, Schedule, WindowInUse }
+
+// A buffer for 8 bits that holds these numbers as its items.
+fn holding(numbers: [u64], first: u64 = 0, window: Size = 4) -> Resequencer<u64> {
+  var buffer = Resequencer<u64>.new(first, Counter.of_bits(8), window)
+  for number in numbers { buffer.insert(number, number) }
+  buffer
+}
+
+test "a larger window accepts what was beyond the old one" {
+  var buffer = holding([2])
+  expect buffer.insert(6, 6) fails :beyond_window
+  buffer.set_window(8)
+  expect buffer.window == 8 and buffer.next == 0 and buffer.size == 1
+  buffer.insert(6, 6)
+  buffer.insert(7, 7)
+  expect buffer.insert(8, 8) fails :beyond_window
+  expect "{buffer.missing()}" == "[0-1, 3-5]"
+}
+
+test "a smaller window refuses what was inside the old one" {
+  var buffer = holding([1], window: 16)
+  buffer.set_window(4)
+  expect buffer.insert(4, 4) fails :beyond_window
+  buffer.insert(3, 3)
+  expect "{buffer.missing()}" == "[0, 2]"
+}
+
+test "a window has to be one that a new buffer could have" {
+  var buffer = holding([])
+  expect buffer.set_window(0) fails :empty_window
+  expect buffer.set_window(128) fails :window_too_large
+  expect buffer.window == 4
+  buffer.set_window(4)
+  buffer.set_window(127)
+  buffer.insert(126, 126)
+  expect buffer.insert(127, 127) fails :beyond_window
+  expect buffer.insert(128, 128) fails :late
+}
+
+test "a window can't leave out an item that is held, even across the wrap" {
+  var buffer = holding([3], first: 250, window: 16)
+  expect buffer.set_window(each(1, 9)) fails WindowInUse { needed: 10 }
+  expect buffer.set_window(0) fails :empty_window
+  expect buffer.window == 16 and buffer.refusal(9) is none
+  buffer.set_window(10)
+  expect "{buffer.flush()}" == "[skipped(250-255), skipped(0-2), released(3, 3)]"
+}
+
+test "a window that was refused fits once the buffer has moved on by the difference" {
+  var buffer = holding([0, 9], window: 16)
+  expect buffer.set_window(4) fails WindowInUse { needed: 10 }
+  expect "{buffer.skip_to(6)}" == "[released(0, 0), skipped(1-5)]"
+  buffer.set_window(4)
+  expect buffer.refusal(9) == :duplicate and buffer.refusal(10) == :beyond_window
+}
+
+expect "{WindowInUse { needed: 10 }}" == "the items that are held need a window of at least 10"
+
+test "making room goes by the new window" {
+  var buffer = holding([255], first: 254)
+  buffer.set_window(10)
+  expect buffer.make_room_for(7, limit: 20) == []
+  expect "{buffer.make_room_for(9, limit: 20)}" == "[skipped(254), released(255, 255)]"
+}
+
+test "the schedule, the time and each number's clock and tries carry on" {
+  schedule = Schedule(wait: 10, interval: 30, tries: 2, deadline: 100)
+  var buffer = Resequencer<u64>.with_schedule(0, Counter.of_bits(8), 4, schedule)
+  buffer.insert(2, 2)
+  _ = buffer.check(0, budget: 1000)
+  expect "{buffer.check(10, budget: 1000).requests}" == "[0-1]"
+  buffer.set_window(16)
+  expect buffer.next_check() == 40
+  expect buffer.check(9, budget: 1000) fails :time_went_back
+  buffer.insert(9, 9)
+  checked = buffer.check(20, budget: 1000)
+  expect checked.events == [] and checked.requests == []
+  expect "{buffer.check(30, budget: 1000).requests}" == "[3-8]"
+  expect "{buffer.check(40, budget: 1000).requests}" == "[0-1]"
+
+  // 0 and 1 are out of tries, and their deadline still counts from 0.
+  buffer.set_window(10)
+  expect "{buffer.check(99, budget: 1000).requests}" == "[3-8]"
+  expect "{buffer.check(100, budget: 1000).events}" == "[skipped(0-1)]"
+}
+
+test "a restart keeps the new window" {
+  var buffer = holding([])
+  buffer.set_window(8)
+  _ = buffer.restart(100)
+  buffer.insert(107, 107)
+  expect buffer.insert(108, 108) fails :beyond_window
+}
