@@ -116,11 +116,16 @@ pub type Resequencer<T> {
   // from `next`, and not by the number itself, so the window needn't divide the counter's range.
   slots: Deque<T?>,
 
+  // The most slots that there have been since spare storage was last freed. It stands in for the
+  // capacity of the slots and the timers, which can't be read.
+  peak_slots: Size,
+
   // Only a buffer with a schedule has these. They're boxed so that the others don't carry them.
   timers: Box<Timers>?,
 }
   claim @counter.has(@next) and 1 <= @window and 2 * @window < @counter.size()
   claim @slots.size <= @window
+  claim @slots.size <= @peak_slots and 2 * @peak_slots <= 3 * @window
   claim @slots.size == 0 or @slots[@slots.size - 1] is not none
   claim @size == @slots.count(slot => slot is not none)
 
@@ -161,7 +166,7 @@ pub fn Resequencer.new(first: u64, counter: Counter, window: Size) -> Resequence
 
   check_window(counter, window)
   if not counter.has(first) { fail :first_outside_counter }
-  Resequencer { counter, window, next: first, size: 0, slots: Deque(), timers: none }
+  Resequencer { counter, window, next: first, size: 0, slots: Deque(), peak_slots: 0, timers: none }
 }
 
 // Makes an empty buffer whose `check` asks for resends and gives up on gaps, on a schedule.
@@ -215,6 +220,14 @@ pub fn Resequencer.set_window(edit self, window: Size) fails SetupError | Window
   check_window(@counter, window)
   if window < @slots.size { fail WindowInUse { needed: @slots.size } }
   @window = window
+
+  // Freeing storage moves every slot. With this margin, the buffer has passed at least one slot
+  // since the last time for each two that it moves.
+  if 2 * @peak_slots > 3 * window {
+    @slots.shrink_to_fit()
+    if edit @timers is some(timers) { timers.shrink_to_fit() }
+    @peak_slots = @slots.size
+  }
 }
 
 fn check_window(counter: Counter, window: Size) fails SetupError {
@@ -272,6 +285,7 @@ pub fn Resequencer.insert(edit self, number: u64, take item: T) fails Refusal {
     }
 
     @slots.push_back(item)
+    @peak_slots = max(@peak_slots, @slots.size)
   }
 
   // These steps make the proof that each missing number has a timer several times quicker.

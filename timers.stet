@@ -55,6 +55,17 @@ pub fn Timers.remove(edit self, span: Span) {
   for done in 0..span.size() { @by_number.swap_remove(span.first + done) }
 }
 
+// Frees the storage that's left over from timers that have ended.
+pub fn Timers.shrink_to_fit(edit self) {
+  spec before = old self
+
+  claim never panics
+  claim @schedule == before.schedule and @last_check == before.last_check
+  claim every number: u64 { @by_number.get(number) == before.by_number.get(number) }
+
+  @by_number.shrink_to_fit()
+}
+
 // Begins a check. Each timer that has no clock gets one.
 pub fn Timers.start_clocks(edit self, now: u64) {
   spec before = old self

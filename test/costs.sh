@@ -42,10 +42,25 @@ for window in 1024 1026 65538; do
   expect_at_most "bytes for $window with a schedule" "$heap" $(((3 * 16 + 160) * window + 200))
 done
 
+# A larger window takes no memory until it's used.
+measure widened 4
+small=$heap
+measure widened 2000000000
+expect_at_most "bytes for widened" "$heap" "$small"
+
+# A buffer that has come down to a window of 4 takes no more than that window allows, with 400 bytes
+# for its schedule and its place in a list that doubles.
+for workload in narrowed_at_once narrowed_slowly; do
+  measure $workload 1
+  one=$heap
+  measure $workload 101
+  expect_at_most "bytes for each of $workload" $(((heap - one) / 100)) $(((3 * 16 + 160) * 4 + 400))
+done
+
 # Sixteen times the size should take 16 times the work, where quadratic work would take 256 times.
 for workload in full_window fill_backward get_nowhere list_gaps skip_each_gap skip_one_at_a_time \
   slide_window jump_far end_streams keep_a_backlog \
-  list_gaps_while_stalled skip_gap_before_each_pop \
+  list_gaps_while_stalled skip_gap_before_each_pop narrow_after_each_pop swing_window \
   check_while_stalled check_after_filling skip_with_timers; do
   measure $workload 1024
   small=$work

@@ -106,6 +106,25 @@ fn many_timers(gaps: Size) {
   Console.print("{gaps} timers in {Clock.monotonic() - started}")
 }
 
+// Widens the window for each of `count` items, and then narrows it as each is released.
+fn widen_and_narrow(count: Size) {
+  started = Clock.monotonic()
+  var buffer = Resequencer<Int>.new(0, Counter.of_bits(32), 1)
+  var receiver = Receiver { range: 1 << 32 }
+  for position in 0..count {
+    buffer.set_window(position + 1)
+    buffer.insert(u64(position), position)
+  }
+
+  while buffer.pop() is some((number, item)) {
+    receiver.release(number, item)
+    buffer.set_window(buffer.size + 1)
+  }
+
+  if receiver.released != count { panic("items were lost") }
+  Console.print("{2 * count} changes of window in {Clock.monotonic() - started}")
+}
+
 fn main() {
   stream(bits: 16, window: 64, block: 8, blocks: 1_250_000)
   stream(bits: 16, window: 32_767, block: 10_000, blocks: 1000)
@@ -113,4 +132,5 @@ fn main() {
   many_gaps(1_000_000)
   stalled_on_schedule()
   many_timers(1_000_000)
+  widen_and_narrow(4_000_000)
 }

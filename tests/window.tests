@@ -39,6 +39,15 @@ test "a window has to be one that a new buffer could have" {
   expect buffer.insert(128, 128) fails :late
 }
 
+test "the largest window that there is can be set, and taken back" {
+  var buffer = Resequencer<u64>.new(u64.max_value(), Counter.of_bits(64), 4)
+  buffer.insert(0, 0)
+  buffer.set_window(1 << 56)
+  expect buffer.refusal((1 << 56) - 2) is none and buffer.refusal((1 << 56) - 1) == :beyond_window
+  buffer.set_window(2)
+  expect buffer.refusal(0) == :duplicate and buffer.refusal(1) == :beyond_window
+}
+
 test "a window can't leave out an item that is held, even across the wrap" {
   var buffer = holding([3], first: 250, window: 16)
   expect buffer.set_window(each(1, 9)) fails WindowInUse { needed: 10 }
@@ -92,4 +101,16 @@ test "a restart keeps the new window" {
   _ = buffer.restart(100)
   buffer.insert(107, 107)
   expect buffer.insert(108, 108) fails :beyond_window
+}
+
+test "items and timers survive a change that frees storage" {
+  schedule = Schedule(wait: 0, interval: 30, tries: 2, deadline: 100)
+  var buffer = Resequencer<Text>.with_schedule(0, Counter.of_bits(8), 64, schedule)
+  buffer.insert(63, "a")
+  _ = buffer.check(0, budget: 1000)
+  _ = buffer.skip_to(62)
+  buffer.insert(65, "b")
+  buffer.set_window(4)
+  expect "{buffer.check(10, budget: 1000).requests}" == "[64]" and buffer.next_check() == 30
+  expect buffer.flush() is [:skipped(_), :released(63, "a"), :skipped(_), :released(65, "b")]
 }

@@ -90,6 +90,31 @@ pub fn nearly_idle(window: Size) {
   for position in reverse 0..10 { buffer.insert(u64(position), position) }
 }
 
+// Sets the window, and passes one item through it.
+pub fn widened(window: Size) {
+  var buffer = empty(4)
+  buffer.set_window(window)
+  buffer.insert(0, 0)
+  _ = buffer.pop()
+}
+
+// Keeps `count` buffers, each of which used a window of 1,024 and then came down to 4, by steps of
+// `step`. One gap stays open throughout.
+fn narrowed(count: Size, step: Size) {
+  var buffers = List<Resequencer<Int>>()
+  for _ in 0..count {
+    var buffer = scheduled(1024)
+    buffer.insert(1023, 0)
+    _ = buffer.skip_to(1020)
+    while buffer.window > 4 { buffer.set_window(buffer.window - step) }
+    buffers.push(buffer)
+  }
+}
+
+pub fn narrowed_at_once(count: Size) { narrowed(count, step: 1020) }
+
+pub fn narrowed_slowly(count: Size) { narrowed(count, step: 1) }
+
 // In the rest, the window has `n` slots, and the work should be in proportion to `n`. Most make
 // about `n` calls, so a call that looked at every slot would make that quadratic.
 
@@ -212,6 +237,27 @@ pub fn end_streams(n: Size) {
     buffer.insert(1, 0)
     _ = buffer.missing()
     _ = buffer.flush()
+  }
+}
+
+// The receiver works off a backlog, and narrows the window after each item.
+pub fn narrow_after_each_pop(n: Size) {
+  var buffer = empty(n)
+  for position in 0..n { buffer.insert(u64(position), position) }
+  for window in reverse 1..n {
+    _ = buffer.pop()
+    buffer.set_window(window)
+  }
+}
+
+// A backlog builds up, while the window swings between wide and as narrow as it can be.
+pub fn swing_window(n: Size) {
+  var buffer = scheduled(1)
+  for position in 1..n by 2 {
+    buffer.set_window(8 * n)
+    buffer.insert(u64(position), position)
+    buffer.set_window(1) catch _ {}
+    buffer.set_window(position + 1)
   }
 }
 
