@@ -9,6 +9,7 @@ import ./resequencer { Counter, Event, Resequencer, numbers_covered }
 // A stream's first number, and all that the receiver does until it ends.
 pub data Stream { first: u64, calls: List<Call> }
 
+// What a stream starts with.
 pub data Setup { first: u64, counter: Counter, window: Size }
 
 fn Stream.setup(self, counter: Counter, window: Size) -> Setup {
@@ -26,9 +27,11 @@ pub type Call =
   | skip_to(u64)
   | make_room_for(u64, u64)
   | flush
+  | set_window(Size)
 
-// The positions that the buffer accepted, and all that came out of it.
-pub data Log { accepted: List<Int>, events: List<Event<Int>> }
+// The positions that the buffer accepted, all that came out of it, and the window that it ended
+// with.
+pub data Log { accepted: List<Int>, events: List<Event<Int>>, window: Size }
 
 // Runs the streams through one buffer, with a `restart` between each two and a `flush` at the end.
 pub fn run_streams(counter: Counter, window: Size, streams: [Stream]) -> List<Log> {
@@ -40,7 +43,7 @@ pub fn run_streams(counter: Counter, window: Size, streams: [Stream]) -> List<Lo
   // The law holds of each stream, even if an earlier one broke the bound on delay.
   claim if succeeds {
     result.size == streams.size and every at, log in result {
-      keeps_law(log, streams[at].setup(counter, window), streams[at].calls)
+      keeps_law(log, streams[at].setup(counter, window_at(at, window, result)), streams[at].calls)
     }
   }
 
@@ -48,21 +51,39 @@ pub fn run_streams(counter: Counter, window: Size, streams: [Stream]) -> List<Lo
   var logs = List<Log>()
   for at, stream in streams {
     invariant logs.size == at
-    invariant if at < streams.size { buffer.is_fresh(streams[at].first, counter, window) }
+    invariant if at < streams.size {
+      buffer.is_fresh(streams[at].first, counter, window_at(at, window, logs))
+    }
+
     invariant every done, log in logs {
       streams[done].setup(counter, window).is_valid()
-        and keeps_law(log, streams[done].setup(counter, window), streams[done].calls)
+        and keeps_law(
+          log,
+          streams[done].setup(counter, window_at(done, window, logs)),
+          streams[done].calls,
+        )
     }
 
     next_first = streams.get(at + 1)?.first
-    logs.push(run_stream(edit buffer, stream.setup(counter, window), stream.calls, next_first))
+    setup = stream.setup(counter, buffer.window)
+    logs.push(run_stream(edit buffer, setup, stream.calls, next_first))
   }
 
   logs
 }
 
+// Each stream after the first starts with the window that the one before it ended with.
+spec fn window_at(stream: Int, first_window: Size, logs: [Log]) -> Size {
+  logs.get(stream - 1)?.window else first_window
+}
+
 spec fn keeps_law(log: Log, setup: Setup, calls: [Call]) -> Bool {
-  if is_timely(setup, calls) { is_right(log, setup, calls) }
+  (if is_timely(setup, calls) { is_right(log, setup, calls) })
+    and (log.window == setup.window or sets_window(calls))
+}
+
+spec fn sets_window(calls: [Call]) -> Bool {
+  any call in calls { call is :set_window(_) }
 }
 
 // What the law says of a stream that has ended.
@@ -71,24 +92,27 @@ spec fn is_right(log: Log, setup: Setup, calls: [Call]) -> Bool {
   is_in_sequence(log.events, setup)
     and numbers_covered(log.events) == ideal.next
     and log.accepted == ideal.accepted
+    and log.window == ideal.window
     and (every position in log.accepted { is_released(log.events, position) })
     and only_releases(log.events, log.accepted)
 }
 
-// What the law assumes: every arrival keeps to the bound that README.md gives.
+// What the law assumes: every arrival keeps to the bound that README.md gives, for the window
+// that's in force when it arrives.
 spec fn is_timely(setup: Setup, calls: [Call]) -> Bool {
   last = calls.last() else return true
   earlier = calls[..calls.size - 1]
-  is_timely(setup, earlier) and is_in_time(setup, last, ideal_after(setup, earlier).next)
+  is_timely(setup, earlier) and is_in_time(setup, last, ideal_after(setup, earlier))
 }
 
-spec fn is_in_time(setup: Setup, call: Call, next: Int) -> Bool {
+spec fn is_in_time(setup: Setup, call: Call, ideal: Ideal) -> Bool {
   range = setup.counter.size()
+  next = ideal.next
   match call {
-    :arrive(position) => next - position <= range - setup.window and position - next < range
+    :arrive(position) => next - position <= range - ideal.window and position - next < range
     :push_in(position, limit) =>
-      next - position <= range - setup.window - limit and position - next < range
-    :pop | :skip_gap | :skip_to(_) | :make_room_for(_, _) | :flush => true
+      next - position <= range - ideal.window - limit and position - next < range
+    :pop | :skip_gap | :skip_to(_) | :make_room_for(_, _) | :flush | :set_window(_) => true
   }
 }
 
@@ -162,7 +186,7 @@ spec fn is_live(setup: Setup, calls: [Call]) -> Bool {
 }
 
 // This says what would hurt any receiver that makes room for each arrival, even one that also gives
-// up on gaps when it likes, as the voice demo does.
+// up on gaps when it likes, as the voice demo does, or changes its window.
 pub proof fn receiver_is_never_outrun(log: Log, setup: Setup, calls: [Call]) {
   require setup.is_valid(), keeps_law(log, setup, calls), keeps_to_limit(setup, calls)
 
@@ -183,11 +207,11 @@ pub proof fn receiver_is_never_outrun(log: Log, setup: Setup, calls: [Call]) {
 spec fn keeps_to_limit(setup: Setup, calls: [Call]) -> Bool {
   last = calls.last() else return true
   earlier = calls[..calls.size - 1]
+  ideal = ideal_after(setup, earlier)
   keeps_to_limit(setup, earlier)
     and if last is :push_in(position, limit) {
       setup.allows(limit)
-        and ideal_after(setup, earlier).next - position
-          <= setup.counter.size() - setup.window - limit
+        and ideal.next - position <= setup.counter.size() - ideal.window - limit
         and position - frontier(earlier) < limit
     } else {
       last is not :arrive(_)
@@ -201,33 +225,40 @@ spec fn frontier(calls: [Call]) -> Int {
   if last is :push_in(position, _) { max(so_far, position + 1) } else { so_far }
 }
 
-// The ideal buffer. It knows the position that it expects next, and all that it ever accepted.
-spec data Ideal { next: Int, accepted: List<Int> }
+// The ideal buffer. It knows the position that it expects next, its window, and all that it ever
+// accepted.
+spec data Ideal { next: Int, window: Int, accepted: List<Int> }
 
 spec fn ideal_after(setup: Setup, calls: [Call]) -> Ideal {
-  last = calls.last() else return Ideal { next: 0, accepted: [] }
+  last = calls.last() else return Ideal { next: 0, window: setup.window, accepted: [] }
   ideal_after(setup, calls[..calls.size - 1]).after(setup, last)
 }
 
 spec fn Ideal.after(self, setup: Setup, call: Call) -> Ideal {
   match call {
-    :arrive(position) => @offer(setup, position)
-    :push_in(position, limit) => @make_room_for(setup, position, limit).offer(setup, position)
+    :arrive(position) => @offer(position)
+    :push_in(position, limit) => @make_room_for(setup, position, limit).offer(position)
     :pop => if @accepted.has(@next) { @move_to(@next + 1) } else { self }
     :skip_gap => @skip_gap()
     :skip_to(number) => @skip_to(setup, @position_of(setup, number))
     :make_room_for(number, limit) => @make_room_for(setup, @position_of(setup, number), limit)
     :flush => @flush()
+    :set_window(window) => @set_window(setup, window)
   }
 }
 
-spec fn Ideal.offer(self, setup: Setup, position: Int) -> Ideal {
-  is_wanted = @next <= position < @next + setup.window and not @accepted.has(position)
-  if is_wanted { Ideal { next: @next, accepted: @accepted + [position] } } else { self }
+spec fn Ideal.set_window(self, setup: Setup, window: Int) -> Ideal {
+  has_room = every position in @accepted { position < @next + window }
+  if 0 < 2 * window < setup.counter.size() and has_room { Ideal { ..self, window } } else { self }
+}
+
+spec fn Ideal.offer(self, position: Int) -> Ideal {
+  is_wanted = @next <= position < @next + @window and not @accepted.has(position)
+  if is_wanted { Ideal { ..self, accepted: @accepted + [position] } } else { self }
 }
 
 spec fn Ideal.make_room_for(self, setup: Setup, position: Int, limit: Int) -> Ideal {
-  start = position + 1 - setup.window
+  start = position + 1 - @window
   if setup.allows(limit) and start - @next <= limit { @move_to(start) } else { self }
 }
 
@@ -246,9 +277,7 @@ spec fn Ideal.gap_ends(self) -> [Int] {
 spec fn Ideal.flush(self) -> Ideal { @move_to(end_of(@accepted)) }
 
 // It never moves back.
-spec fn Ideal.move_to(self, position: Int) -> Ideal {
-  Ideal { next: max(@next, position), accepted: @accepted }
-}
+spec fn Ideal.move_to(self, position: Int) -> Ideal { Ideal { ..self, next: max(@next, position) } }
 
 // The position that a receiver means by a number, counting forward. For a number outside the
 // counter it's `next`, so that the call does nothing.
@@ -288,11 +317,13 @@ fn run_stream(edit buffer: Resequencer<Int>, setup: Setup, calls: [Call], next_f
   claim if succeeds { keeps_law(result, setup, calls) }
   claim if next_first is some(first) and not setup.counter.has(first) { fails } else { succeeds }
   claim if succeeds and next_first is some(first) {
-    buffer.is_fresh(first, setup.counter, setup.window)
+    buffer.is_fresh(first, setup.counter, result.window)
   }
 
-  var log = Log { accepted: [], events: [] }
+  var log = Log { accepted: [], events: [], window: setup.window }
   for at, call in calls {
+    invariant buffer.window == setup.window or sets_window(calls)
+
     // This is the heart of the law: it holds between any two calls.
     invariant if is_timely(setup, calls[..at]) {
       agree(buffer, log, setup, ideal_after(setup, calls[..at]))
@@ -306,6 +337,7 @@ fn run_stream(edit buffer: Resequencer<Int>, setup: Setup, calls: [Call], next_f
   events = if next_first is some(first) { buffer.restart(first) } else { buffer.flush() }
   prove if is_timely(setup, calls) { ideal.flush().next == ideal.next + numbers_covered(events) }
   record(edit log, events, proof_only(before), setup, proof_only(ideal))
+  log.window = buffer.window
   log
 }
 
@@ -321,8 +353,9 @@ fn make_call(
   proved require setup.is_valid()
 
   claim never panics
-  claim buffer.counter == old buffer.counter and buffer.window == old buffer.window
-  claim if agreed and is_in_time(setup, call, ideal.next) {
+  claim buffer.counter == old buffer.counter
+  claim buffer.window == old buffer.window or call is :set_window(_)
+  claim if agreed and is_in_time(setup, call, ideal) {
     agree(buffer, log, setup, ideal.after(setup, call))
   }
 
@@ -344,6 +377,10 @@ fn make_call(
     :skip_to(number) => buffer.skip_to(number) catch _ { return }
     :make_room_for(number, limit) => buffer.make_room_for(number, limit) catch _ { return }
     :flush => buffer.flush()
+    :set_window(window) => {
+      buffer.set_window(window) catch _ {}
+      return
+    }
   }
 
   spec end = ideal.next + numbers_covered(events)
@@ -371,12 +408,12 @@ fn deliver(
 
   claim never panics
   claim buffer.counter == old buffer.counter and buffer.window == old buffer.window
-  claim if agreed and is_in_time(setup, :arrive(position), ideal.next) {
-    agree(buffer, log, setup, ideal.offer(setup, position))
+  claim if agreed and is_in_time(setup, :arrive(position), ideal) {
+    agree(buffer, log, setup, ideal.offer(position))
   }
 
   number = setup.number_for(position)
-  proof if agreed and is_in_time(setup, :arrive(position), ideal.next) {
+  proof if agreed and is_in_time(setup, :arrive(position), ideal) {
     offset_of_position(buffer, setup, ideal.next, position)
   }
 
@@ -394,15 +431,15 @@ fn push_in(
   ideal: ProofOnly<Ideal>,
 ) {
   spec before = old buffer
-  spec applies = agree(before, old log, setup, ideal)
-    and is_in_time(setup, :push_in(position, limit), ideal.next)
+  spec applies =
+    agree(before, old log, setup, ideal) and is_in_time(setup, :push_in(position, limit), ideal)
   spec with_room = ideal.make_room_for(setup, position, limit)
 
   proved require setup.is_valid()
 
   claim never panics
   claim buffer.counter == old buffer.counter and buffer.window == old buffer.window
-  claim if applies { agree(buffer, log, setup, with_room.offer(setup, position)) }
+  claim if applies { agree(buffer, log, setup, with_room.offer(position)) }
 
   proof if applies { offset_of_position(buffer, setup, ideal.next, position) }
   events = buffer.make_room_for(setup.number_for(position), limit) catch _ { [] }
@@ -449,7 +486,7 @@ fn record(
 spec fn mirrors(buffer: Resequencer<Int>, setup: Setup, ideal: Ideal) -> Bool {
   setup.is_valid()
     and buffer.counter == setup.counter
-    and buffer.window == setup.window
+    and buffer.window == ideal.window
     and ideal.next >= 0
     and buffer.next == setup.number_of(ideal.next)
     and (every offset: Int {
@@ -540,6 +577,7 @@ proof fn ideal_follows_frontier(setup: Setup, calls: [Call]) {
   require setup.is_valid(), is_live(setup, calls)
 
   claim is_timely(setup, calls)
+  claim ideal.window == setup.window
   claim 0 <= ideal.next and end - setup.window <= ideal.next <= end
   claim end == end_of(ideal.accepted)
   claim every position in max(0, end - setup.window)..ideal.next { ideal.accepted.has(position) }
@@ -558,7 +596,9 @@ proof fn ideal_keeps_up(setup: Setup, calls: [Call]) {
   require setup.is_valid(), keeps_to_limit(setup, calls)
 
   claim is_timely(setup, calls)
-  claim frontier(calls) <= ideal.next + setup.window
+  claim 0 < 2 * ideal.window < setup.counter.size()
+  claim frontier(calls) <= ideal.next + ideal.window
+  claim frontier(calls) <= ideal.next or ideal.accepted.has(frontier(calls) - 1)
   claim every at, call in calls {
     if call is :push_in(position, _) and position >= ideal_after(setup, calls[..at]).next {
       ideal.accepted.has(position)

@@ -68,3 +68,22 @@ test "a restart ends one stream, and the next may use the same numbers" {
   expect "{logs[0].events}" == "[released(9, 0), skipped(0), released(1, 2)]"
   expect "{logs[1].events}" == "[released(0, 0), released(1, 1)]"
 }
+
+test "the bound on delay goes by the window in force when an item arrives" {
+  setup = Setup { first: 0, counter: Counter { highest: 9 }, window: 3 }
+
+  // The window that it was sent under would have taken this straggler for position 10.
+  expect run_one(setup, [:skip_to(4), :skip_to(8), :set_window(2), :arrive(0)]).accepted == []
+
+  // And it would have refused this one.
+  expect run_one(setup, [:skip_to(4), :skip_to(7), :set_window(4), :arrive(0)]).accepted == [0]
+}
+
+test "a stream starts with the window that the last one ended with" {
+  streams = [
+    Stream { first: 9, calls: [:set_window(4), :arrive(3), :set_window(1)] },
+    Stream { first: 0, calls: [:arrive(4), :arrive(3)] },
+  ]
+
+  expect run_streams(Counter { highest: 9 }, 2, streams).map(log => log.accepted) == [[3], [3]]
+}
