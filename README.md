@@ -46,7 +46,8 @@ parallel workers in input order.
 | `refusal(number)` | Says why `insert` would fail, if it would. Ask first if you can't copy the item, since a refused one is dropped. |
 | `pop()` | Releases the next number and its item, or returns none if it hasn't arrived. |
 | `missing()` | Lists the gaps before the furthest item that is held. |
-| `next`, `size` | The number that's expected next, and how many items are held. |
+| `set_window(window)` | Changes the window at once, without moving the buffer. It fails as `new` would for that window, or with `WindowInUse` if an item is held beyond it, and then changes nothing. |
+| `next`, `size`, `window` | The number that's expected next, how many items are held, and the window in force. |
 
 An item may own its data or borrow it, and needn't be copyable. It can't be of a `must finish` type,
 since the buffer drops an item that it refuses.
@@ -66,6 +67,15 @@ These calls give up on missing numbers. Each returns a list of `:released(number
 | `restart(first)` | It flushes, and then expects a new stream that starts at `first`. |
 
 A `Span` is the numbers `first..=last`. It never wraps, so a gap across the wrap is two spans.
+
+### Changing the window
+After `set_window`, inserting, `refusal` and making room all go by the new window, and a `restart`
+keeps it. Any schedule carries on, with the last check's time and each number's clock and tries.
+
+**A smaller window has to reach the furthest item that is held,** since the buffer never drops one.
+Otherwise the call fails with `WindowInUse`, whose `needed` is the smallest window that would do.
+You can set that now, and try again as items are released. Or give up on the first `needed - window`
+numbers with `skip_to`, and then the change succeeds.
 
 ## Asking for resends
 Give the buffer a schedule, and call `check` after each arrival and on a timer. It keeps the timers
@@ -152,7 +162,8 @@ bound on delay below, like any other.
 - **Bound the delay.** An item that is more than `range - window` numbers behind `next` can be
   mistaken for a new one. If you pass arrivals to `make_room_for`, the bound is
   `range - window - limit`, and one item that breaks it can make the buffer skip up to `limit`
-  numbers that haven't been sent.
+  numbers that haven't been sent. Both bounds go by the window in force when an item arrives, so a
+  larger window shortens them even for items that are already on their way.
 - **Bound the sender's lead.** If you rely on `make_room_for` to keep up, nothing may arrive more
   than `limit` after the furthest arrival so far. At first, that's the number before `first`.
 - **Keep streams apart.** After `restart`, the buffer can't tell an old stream's stragglers from the
@@ -190,6 +201,10 @@ it takes about three times the bytes of those slots. Choose a window that fits i
 early item can take all of it. The lists that calls return are extra, and flushing a full window of
 Ints can double the peak.
 
+A larger window takes no memory until items need it. A smaller one frees the spare storage if the
+buffer has grown to more than one and a half times that many slots. That moves the slots and timers
+that remain, but seldom enough that `set_window` takes amortized constant time.
+
 `missing` looks at each slot up to the end of the last gap, so with a large window, call it on a
 timer and not for each arrival. The other calls take amortized constant time for each item or slot
 that they add or pass. On our machine, an item in order took about 6 ns to insert and pop, and a
@@ -210,6 +225,9 @@ buffer without a schedule allocates nothing for this, and carries only one empty
   `range - window - limit` behind `next` doesn't move the buffer, and is still refused afterward.
 - `new` and `restart` fail exactly when a setting is invalid, and give a reason that applies.
   `make_room_for` fails exactly when its limit is too large, and then changes nothing.
+- `set_window` fails exactly when the window is invalid or an item is held beyond it, and then
+  changes nothing. It gives `new`'s reason for an invalid window, and `needed` is exact. A success
+  sets the window, and leaves `next`, the items and the gaps as they were.
 - An item is accepted exactly when its number is in the window and isn't held already. Otherwise
   the reason is the right one, and nothing changes.
 - `missing` lists exactly the numbers that are absent before the furthest item, in order, once each.
@@ -232,7 +250,8 @@ buffer without a schedule allocates nothing for this, and carries only one empty
   find a request or a deadline due. It's none only if there's no such time.
 
 **Whole streams,** from `new` to a last `flush`, with a `restart` between each two (proved.stet).
-However items are dropped, repeated or reordered, and however often the counter wraps:
+However items are dropped, repeated or reordered, and however often the counter wraps or the window
+changes:
 - With valid settings, the run neither fails nor panics.
 - An arrival is accepted exactly when the item itself, and not just its number, is in the window and
   wasn't accepted before.
@@ -242,18 +261,19 @@ However items are dropped, repeated or reordered, and however often the counter 
 
 The last three assume that no arrival is more than `range - window` behind `next`, or a whole cycle
 ahead of it, and that one which is passed to `make_room_for` is at most `range - window - limit`
-behind. They also assume that nothing from one stream arrives during another. All four, and the two
-paragraphs below, are about a buffer without a schedule. Whole streams with one are only tested.
+behind, by the window in force when it arrives. They also assume that nothing from one stream arrives
+during another. All four, and the two paragraphs below, are about a buffer without a schedule. Whole
+streams with one are only tested.
 
 **A receiver that passes every arrival to `make_room_for`,** and keeps to both bounds, gets its
-items in order and at most once each, however it pops, skips and flushes. Every item that arrives
-comes out, unless the buffer had really moved past it by then.
+items in order and at most once each, however it pops, skips, flushes and changes the window between
+arrivals. Every item that arrives comes out, unless the buffer had really moved past it by then.
 
 **A live receiver,** which passes every arrival to `make_room_for` and otherwise only pops, never
 skips past the furthest item that has arrived. It loses no arrival, unless one that's at least a
 window later came first. That assumes that each arrival is at most `limit` after the furthest
 arrival so far, and at most `range - window - limit` behind the number after that furthest one. The
-voice demo also skips on each tick, so this doesn't cover it.
+voice demo also skips on each tick, so this doesn't cover it, or a receiver that changes its window.
 
 **Types of item.** Stet proves generic code for one type at a time. The claims about each call are
 proved for Int, Text, Str, `Int?` and an uncopyable record (tests/importer.stet), and those about
@@ -274,6 +294,7 @@ or a whole cycle of steps.
 - The most memory that's held is the same for a million items as for a thousand, and is within the
   peak given above (test/costs.sh). A new buffer takes none, and once it has grown, `insert` asks
   for no more.
+- A larger window takes no more memory while it's unused, and a smaller one gives storage back.
 - Each call's work grows as the section on costs says. The same script counts it at two sizes.
 - With a schedule, memory doesn't grow with the stream either, and a timer takes no more than is
   said above. A million arrivals, each with a check, take under 10 seconds (test/large.stet).
