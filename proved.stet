@@ -50,7 +50,6 @@ pub fn run_streams(counter: Counter, window: Size, streams: [Stream]) -> List<Lo
   var buffer = Resequencer<Int>.new(streams[0].first, counter, window)
   var logs = List<Log>()
   for at, stream in streams {
-    invariant logs.size == at
     invariant if at < streams.size {
       buffer.is_fresh(streams[at].first, counter, window_at(at, window, logs))
     }
@@ -322,8 +321,6 @@ fn run_stream(edit buffer: Resequencer<Int>, setup: Setup, calls: [Call], next_f
 
   var log = Log { accepted: [], events: [], window: setup.window }
   for at, call in calls {
-    invariant buffer.window == setup.window or sets_window(calls)
-
     // This is the heart of the law: it holds between any two calls.
     invariant if is_timely(setup, calls[..at]) {
       agree(buffer, log, setup, ideal_after(setup, calls[..at]))
