@@ -218,7 +218,8 @@ buffer without a schedule allocates nothing for this, and carries only one empty
 ## What's proved
 **Each call,** for any counter, window and state of the buffer:
 - Every number that a call moves past is reported once, in order. It's released with its own item
-  if one was held, and is skipped otherwise. The items after it stay as they were.
+  if one was held, and is skipped otherwise. The items after it stay as they were. `restart`
+  doesn't report the numbers between two streams.
 - Each call moves exactly as far as the tables above say, and only `check` and the five that give up
   can skip.
 - `make_room_for` never moves past more than `limit` numbers. A number that's 1 to
@@ -226,18 +227,24 @@ buffer without a schedule allocates nothing for this, and carries only one empty
 - `new` and `restart` fail exactly when a setting is invalid, and give a reason that applies.
   `make_room_for` fails exactly when its limit is too large, and then changes nothing.
 - `set_window` fails exactly when the window is invalid or an item is held beyond it, and then
-  changes nothing. It gives `new`'s reason for an invalid window, and `needed` is exact. A success
-  sets the window, and leaves `next`, the items and the gaps as they were.
+  changes nothing. A success sets the window, and leaves `next`, the items and the gaps as they
+  were.
+- `set_window` gives `new`'s reason for an invalid window, and any `needed` that it gives is exact.
+  That a held item always makes the reason `WindowInUse` is only tested.
 - An item is accepted exactly when its number is in the window and isn't held already. Otherwise
   the reason is the right one, and nothing changes.
 - `missing` lists exactly the numbers that are absent before the furthest item, in order, once each.
 - In the list that one call returns, a gap is split nowhere but at the wrap.
-- The buffer never has more slots than its window, and `new`, `refusal` and `pop` never allocate.
+- The buffer never has more slots than its window. The bytes that it takes are only tested.
+- `new`, `refusal` and `pop` never allocate. That's checked in this package's build, but not in
+  yours.
 - Every call on it ends, and none panics while memory lasts.
 
 **With a schedule,** all of that holds too, and:
-- `Schedule.new` and `with_schedule` fail exactly when a setting is invalid. `check` fails exactly
-  when there's no schedule or time went back, says which, and then changes nothing.
+- `Schedule.new` and `with_schedule` fail exactly when a setting is invalid. Which reason
+  `with_schedule` gives is only tested.
+- `check` fails exactly when there's no schedule or time went back, says which, and then changes
+  nothing.
 - Each missing number has a timer and no other has, so there are never more timers than the window.
   Every call but `check` keeps the schedule, the time and the timers of numbers that stay missing. A
   number that has just gone missing starts afresh.
@@ -249,31 +256,30 @@ buffer without a schedule allocates nothing for this, and carries only one empty
 - `next_check` is the first time, from the last check's on, at which a check would start a clock or
   find a request or a deadline due. It's none only if there's no such time.
 
-**Whole streams,** from `new` to a last `flush`, with a `restart` between each two (proved.stet).
-However items are dropped, repeated or reordered, and however often the counter wraps or the window
-changes:
-- With valid settings, the run neither fails nor panics.
+**Whole streams** (proved.stet). These rules, and the two receivers' below, are proved for a buffer
+without a schedule. Whole streams with one are only tested. They assume that the settings are valid,
+that each stream ends with a `restart` or a last `flush`, and that nothing from one stream arrives
+during another.
+
+Items may be dropped, repeated or reordered, the counter may wrap, and the window may change. But
+each arrival has to be less than a whole cycle ahead of `next`, and has to keep to the bound on
+delay under "What you have to keep to". Then:
 - An arrival is accepted exactly when the item itself, and not just its number, is in the window and
   wasn't accepted before.
 - The items that were accepted come out in their own stream, once each and in the sender's order.
   Nothing else comes out.
 - The buffer moves exactly as far as the tables say, and reports every other number as skipped.
 
-The last three assume that no arrival is more than `range - window` behind `next`, or a whole cycle
-ahead of it, and that one which is passed to `make_room_for` is at most `range - window - limit`
-behind, by the window in force when it arrives. They also assume that nothing from one stream arrives
-during another. All four, and the two paragraphs below, are about a buffer without a schedule. Whole
-streams with one are only tested.
+**A receiver that passes every arrival to `make_room_for`** gets its items in order and at most once
+each, if it keeps to the bounds on delay and on the sender's lead. Every item that arrives comes out
+by the end of the stream, unless the buffer had really moved past it before it arrived. Between
+arrivals, the receiver may pop, skip, flush and change the window.
 
-**A receiver that passes every arrival to `make_room_for`,** and keeps to both bounds, gets its
-items in order and at most once each, however it pops, skips, flushes and changes the window between
-arrivals. Every item that arrives comes out, unless the buffer had really moved past it by then.
-
-**A live receiver,** which passes every arrival to `make_room_for` and otherwise only pops, never
-skips past the furthest item that has arrived. It loses no arrival, unless one that's at least a
-window later came first. That assumes that each arrival is at most `limit` after the furthest
-arrival so far, and at most `range - window - limit` behind the number after that furthest one. The
-voice demo also skips on each tick, so this doesn't cover it, or a receiver that changes its window.
+**A live receiver** passes every arrival to `make_room_for`, and otherwise only pops. It never skips
+past the furthest item that has arrived. It loses no arrival, unless one that's at least a window
+later came first. That assumes the same two bounds, but with the delay counted from the number after
+the furthest arrival, and not from `next`. It doesn't cover a receiver that changes its window, or
+that skips as the voice demo does.
 
 **Types of item.** Stet proves generic code for one type at a time. The claims about each call are
 proved for Int, Text, Str, `Int?` and an uncopyable record (tests/importer.stet), and those about
