@@ -42,3 +42,47 @@ Each of these follows from what README.md or NOTES.md says, but could hurt a use
    nothing, however long you wait.
 9. **The voice demo stays silent after an outage of just over a minute.** After 3,100 losses in a
    row, it dropped all of the next 3,000 packets.
+
+## 2027-01-06, again, at cd9ed62
+**No bug found.** This looked where the review above didn't.
+
+### What was tried
+- Other targets. A library that imports the package was built for Python, JavaScript and Wasm. Each
+  agreed exactly with a new model on 500,000 random calls, with numbers and times around 2^31, 2^32,
+  2^53, 2^63 and 2^64. A million arrivals with checks took about 2 s in JavaScript and in Wasm.
+- Items that need cleaning up. Each of 200,000 was cleaned up exactly once, whether it was released,
+  refused or left in the buffer. A borrowed item can't outlive its owner.
+- Shipping. `stet release`, `stet publish` to a scratch folder, and an importer's `stet prove deps`
+  pass. An importer with its own claim about `check` was released with 12 types of item, including a
+  tree, a stored function and a 1,500-byte packet. `stet add` leaves out proofs/, but none was needed.
+- The demos. On calls with jitter, loss, copies and an outage, the voice demo played each frame under
+  its own number, and played or silenced each number once, in order. The batch demo kept its order
+  with 0 to 2,000 jobs, including ones that tie and ones that get quicker.
+
+### For the owner to decide
+These go on from the list above. Each follows from the documented rules, but could hurt a user.
+Buffers start at 0, and a schedule has wait 10, interval 30, 2 tries and deadline 100 unless it says.
+
+10. **One long gap stalls README.md's timer loop.** Insert one item far ahead, and check whenever
+    `next_check` says, with the example's budget of 32. Getting to the deadline took 0.7 s for a gap
+    of 30,000, 10 s for 100,000, and 89 s for 300,000. Unlike 5, this needs just one arrival.
+11. **A tight budget can spend every request on the same numbers.** With wait 0, interval 10 and 10
+    tries, insert 8, and check every 10 with a budget of 4. Numbers 0-3 are asked for ten times, and
+    4-7 are skipped without ever being asked for. README.md suggests pacing the timer like this, and
+    its advice on the deadline is met.
+12. **The voice demo gives a late or resent frame almost no time.** With a tick after each packet,
+    no loss and each pair of packets swapped, 500 of 1,000 frames were silent. With every 20th lost,
+    and resent one tick after the request, all 50 resends came too late. Callers may copy this demo.
+13. **One wrong time disables the schedule.** After a check at 1,800,000,000,000, as when
+    milliseconds are passed for seconds, one at 1,800,000,001 fails, even after `restart`. Only a new
+    buffer recovers. README.md doesn't say to use a clock that never goes back.
+14. **One stray within the limit silences the voice demo for a minute.** A packet about 3,000 ahead
+    made it drop 2,991 good ones. README.md says that a corrupt number can skip that many, but gives
+    no way back, and its advice for an outage covers only a sender that's ahead.
+15. **The advice for an outage under-reports one of more than a cycle.** With 8 bits, a window of 8
+    and item 1 held, item 300 arrives as 44. `skip_to(44)` succeeds and reports 43 skipped numbers,
+    though 299 were lost. README.md warns of unreported numbers only for `restart`.
+16. **A late timer gives up without asking.** Insert 2, and check at 0 and then at 100. Numbers 0-1
+    are skipped, and were never asked for.
+17. **The smallest storage is four slots.** With a window of 1, an item of 100 KB that's stored inline
+    takes 400 KB, which stays after it's popped. README.md says about three times, at the peak.
