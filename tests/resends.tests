@@ -95,6 +95,33 @@ test "the budget goes to the earliest numbers, even if later ones have waited lo
   expect check(edit buffer, 1, budget: u64.max_value()) == "ask [3]"
 }
 
+test "a tight budget goes round all the numbers that are missing" {
+  var buffer = holding([8], schedule: Schedule(wait: 0, interval: 10, tries: 10, deadline: 100))
+  for now in u64(0)..100 by 20 {
+    expect check(edit buffer, now, budget: 4) == "ask [0-3]"
+    expect check(edit buffer, now + 10, budget: 4) == "ask [4-7]"
+  }
+
+  expect check(edit buffer, 100, budget: 4) == "skipped 0-7"
+}
+
+test "numbers are chosen by how long they've been due, and returned in sequence order" {
+  var buffer = holding([3], first: 253)
+  expect check(edit buffer, 0) == ""
+  expect check(edit buffer, 10, budget: 2) == "ask [253-254]"
+  expect check(edit buffer, 40, budget: 5) == "ask [253, 255, 0-2]" and buffer.next_check() == 40
+  expect check(edit buffer, 40) == "ask [254]" and buffer.next_check() == 70
+}
+
+test "a first request goes before a repeat only if it has been due longer" {
+  started = u64(each(25, 30, 35))
+  var buffer = holding([1])
+  expect check(edit buffer, 0) == "" and check(edit buffer, 10) == "ask [0]"
+  buffer.insert(4, 4)
+  expect check(edit buffer, started) == ""
+  expect check(edit buffer, 50, budget: 2) == if started == 25 { "ask [2-3]" } else { "ask [0, 2]" }
+}
+
 test "a number in the next cycle starts afresh, even with no check in between" {
   var buffer = Resequencer<u64>.with_schedule(0, Counter.of_bits(3), 3, usual())
   buffer.insert(1, 1)
