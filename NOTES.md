@@ -28,7 +28,8 @@
     `first`), my items come out in order, each at most once. None is refused unless the buffer holds
     it or has really moved past it.
 11. A number is asked for only while it's missing, never before it's due, and at most as often as my
-    tries. Within my budget, none that's due is left out.
+    tries. One that's due is left out only if the whole budget went to numbers that have been due
+    longer, or as long and come earlier.
 12. A check skips exactly the missing numbers whose deadline has come, and loses no accepted item.
 13. Once a change of window has succeeded, every arrival is judged by the new window.
 14. A change of window that fails gives a reason, and leaves the buffer as it was.

@@ -538,12 +538,25 @@ pub fn Resequencer.check(edit self, now: u64, budget: u64) -> Checked<T> fails C
     }
   }
 
-  // It leaves one out only if the whole budget went to earlier ones.
+  // It leaves one out only if the whole budget went to numbers that have been due longer, or as
+  // long and come earlier.
   claim if succeeds { asked.size <= budget }
   claim if succeeds {
     every number: u64 {
       if @is_missing(number) and before.is_due(number, now) and not asked.has(number) {
-        asked.size == budget and every other in asked { @offset_of(other) < @offset_of(number) }
+        asked.size == budget and every other in asked {
+          (before.due_since(other, now), @offset_of(other))
+            < (before.due_since(number, now), @offset_of(number))
+        }
+      }
+    }
+  }
+
+  // No number starves. While one is waiting, no other gets a second request ahead of it.
+  claim if succeeds {
+    every other in asked {
+      every number: u64 {
+        if @is_missing(number) and before.was_passed_over(number, other) { asked.has(number) }
       }
     }
   }
@@ -802,6 +815,20 @@ pub spec fn Resequencer.is_due(self, number: u64, now: u64) -> Bool {
   @schedule() is some(schedule)
     and @timer(number) is some(timer)
     and timer.started(now).is_due(schedule, now)
+}
+
+pub spec fn Resequencer.due_since(self, number: u64, now: u64) -> Int {
+  schedule = @schedule() else return now
+  (@timer(number) else Timer {}).started(now).due_since(schedule)
+}
+
+// This number was already due when the other was last asked for, and hasn't been asked for since.
+pub spec fn Resequencer.was_passed_over(self, number: u64, other: u64) -> Bool {
+  @schedule() is some(schedule)
+    and @timer(number) is some(timer)
+    and @timer(other) is some(served)
+    and served.requests > 0
+    and timer.is_due(schedule, served.last_request)
 }
 
 pub spec fn Resequencer.has_expired(self, number: u64, now: u64) -> Bool {

@@ -77,10 +77,12 @@ pub fn Timer.deadline_time(self, schedule: Schedule) -> u64? {
 // The claims about a check are written in these terms, whose arithmetic can't overflow.
 
 pub spec fn Timer.is_due(self, schedule: Schedule, now: u64) -> Bool {
-  @start is some(start)
-    and @requests < schedule.tries
-    and now
-      >= if @requests == 0 { start + schedule.wait } else { @last_request + schedule.interval }
+  @start is not none and @requests < schedule.tries and now >= @due_since(schedule)
+}
+
+// This only has a meaning for a timer that has a clock.
+pub spec fn Timer.due_since(self, schedule: Schedule) -> Int {
+  if @requests == 0 { (@start else 0) + schedule.wait } else { @last_request + schedule.interval }
 }
 
 pub spec fn Timer.has_expired(self, schedule: Schedule, now: u64) -> Bool {

@@ -1,5 +1,6 @@
 // Compares the buffer with a plain model, on generated calls. The model counts positions that never
 // wrap, keeps its items in a Map, and shares no code with the buffer.
+import random
 import resequencer {
   CheckError, Counter, Event, LimitTooLarge, Refusal, Resequencer, Schedule, SetupError, Span,
   WindowInUse,
@@ -151,15 +152,20 @@ fn Model.check(edit self, now: u64, budget: u64) -> (List<Event<Int>>, List<Span
 
   expired = @gaps().filter(position => has_come(@deadline_time(schedule, position), now))
   events = @move_to(expired.last().map(furthest => furthest + 1) else @position)
+  due = @gaps().filter_map(position => {
+    time = try @request_time(schedule, position)
+    if has_come(time, now) { (time, position) } else { none }
+  })
+
   var asked = List<Int>()
-  for position in @gaps() {
-    if u64(asked.size) < budget and has_come(@request_time(schedule, position), now) {
+  for (_, position) in due.sorted() {
+    if u64(asked.size) < budget {
       asked.push(position)
       @requests.push((position, now))
     }
   }
 
-  (events, @spans(asked))
+  (events, @spans(asked.sorted()))
 }
 
 fn Model.next_check(self) -> u64? {
@@ -283,6 +289,25 @@ test "a buffer with a schedule agrees with the model" (
   }
 
   compare(Model { ..setup.model(), schedule: settings.schedule() }, steps)
+}
+
+// The runs above seldom have more numbers due than the budget allows. These keep dozens missing
+// under a small budget, with times that often tie, while the window goes round the counter.
+test "a buffer whose budget is too small agrees with the model" (seed: u64) {
+  var rng = random.new(seed), steps = List<Step>()
+  for _ in 0..200 {
+    drawn = u8(rng.below(256))
+    steps.push(match rng.below(10) {
+      0..=2 => :insert([:in_window(drawn)])
+      3 => :make_room_for(:in_counter(drawn), :exactly(12))
+      4 => :pop
+      else => :check(:soon(drawn % 3), :small(u8(rng.below(6))))
+    })
+  }
+
+  deadline: u64? = if rng.below(4) == 0 { none } else { u64(rng.below(60)) }
+  schedule = Schedule(u64(rng.below(6)), u64(1 + rng.below(6)), u64(1 + rng.below(4)), deadline)
+  compare(Model { lowest: 1, range: 63, window: 31, position: rng.below(63), schedule }, steps)
 }
 
 fn compare(take model: Model, steps: [Step]) {

@@ -88,11 +88,11 @@ test "a number that's out of tries stays missing" {
   expect "{buffer.missing()}" == "[0]"
 }
 
-test "the budget goes to the earliest numbers, even if later ones have waited longer" {
+test "the budget goes to the numbers that have been due longest, and then to the earliest" {
   var buffer = holding([4], schedule: Schedule(wait: 0, interval: 1, tries: 2, deadline: none))
   expect check(edit buffer, 0, budget: 2) == "ask [0-1]"
-  expect check(edit buffer, 1, budget: 3) == "ask [0-2]"
-  expect check(edit buffer, 1, budget: u64.max_value()) == "ask [3]"
+  expect check(edit buffer, 1, budget: 3) == "ask [0, 2-3]"
+  expect check(edit buffer, 1, budget: u64.max_value()) == "ask [1]"
 }
 
 test "a tight budget goes round all the numbers that are missing" {
@@ -197,6 +197,28 @@ test "a time beyond a u64 never comes" {
   expect check(edit buffer, top - 19) == ""
   expect check(edit buffer, top - 9) == "ask [0]" and buffer.next_check() is none
   expect check(edit buffer, top) == ""
+}
+
+type Tiny = Int where 0 <= it <= 5
+
+// The sender has none of the items, so only the buffer can keep the requests fair.
+test "numbers that went missing together take turns, however the checks are paced" (
+  first: u8,
+  wait: Tiny,
+  interval: Tiny,
+  checks: List<(Tiny, Tiny)>,
+) {
+  schedule = Schedule(u64(wait), u64(interval + 1), tries: u64.max_value(), deadline: none)
+  var buffer = holding([u64(first +% 12)], u64(first), schedule)
+  var requests = List.filled(12, 0), now: u64 = 0
+  for (pause, budget) in checks {
+    now += u64(pause)
+    for span in buffer.check(now, u64(budget)).requests {
+      for number in span.first..=span.last { requests[Int(u8(number) -% first)] += 1 }
+    }
+
+    expect not requests.has(0) or requests.all(count => count <= 1)
+  }
 }
 
 // What would hurt a receiver, as the sender would see it. The link loses one packet in ten, resent
