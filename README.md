@@ -134,9 +134,10 @@ heartbeat or an end mark, and repeat that until you acknowledge it.
 1. Each missing number that has no clock gets one, starting now.
 2. The buffer moves just past the furthest missing number whose deadline has come, counted from its
    start. Items after that are left for you to pop.
-3. It asks for the numbers that are due, in sequence order, up to `budget` of them. A number is due
-   `wait` after its start, and then `interval` after it was last asked for, until it's out of tries.
-   Those that are left over stay due and use no try. Requests are spans.
+3. It asks for the numbers that are due, up to `budget` of them. A number is due `wait` after its
+   start, and then `interval` after it was last asked for, until it's out of tries. If more are due
+   than that, it takes those that have been due longest, and breaks ties in sequence order. Those
+   that are left over stay due and use no try. Requests are spans, in sequence order.
 
 A number's timer ends when it arrives or is passed, by any call. A `restart` keeps the schedule and
 the last check's time. A time past 2^64 - 1 never comes.

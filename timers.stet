@@ -106,7 +106,8 @@ pub fn Timers.count_to_pass(self, counter: Counter, next: u64) -> Int {
   count
 }
 
-// Asks for the numbers that are due, in sequence order from `next`, up to the budget.
+// Asks for the numbers that have been due longest, up to the budget. Ties are broken, and the
+// numbers are returned, in sequence order from `next`.
 pub fn Timers.ask(edit self, counter: Counter, next: u64, budget: u64) -> List<Span> {
   spec before = old self
   spec asked = numbers_in(result)
@@ -124,8 +125,10 @@ pub fn Timers.ask(edit self, counter: Counter, next: u64, budget: u64) -> List<S
 
   claim every number: u64 {
     if before.is_due(number) and not asked.has(number) {
-      asked.size == budget
-        and every other in asked { counter.steps(next, other) < counter.steps(next, number) }
+      asked.size == budget and every other in asked {
+        (before.due_since(other), counter.steps(next, other))
+          < (before.due_since(number), counter.steps(next, number))
+      }
     }
   }
 
@@ -134,9 +137,14 @@ pub fn Timers.ask(edit self, counter: Counter, next: u64, budget: u64) -> List<S
 
   // A check that can't ask for anything shouldn't pay for a sort.
   if budget == 0 { return [] }
-  var offsets = @due_numbers().map(number => counter.distance(next, number))
+  var turns = @due_numbers().map(number => {
+    (@by_number[number].request_time(@schedule) else never, counter.distance(next, number))
+  })
+
+  turns.sort()
+  if u64(turns.size) > budget { turns.truncate(Int(budget)) }
+  var offsets = turns.map(((_, offset)) => offset)
   offsets.sort()
-  if u64(offsets.size) > budget { offsets.truncate(Int(budget)) }
   due = offsets.map(offset => counter.after(next, offset))
   for at, number in due {
     invariant @has_counted(before, due[..at])
@@ -198,6 +206,10 @@ pub spec fn Timers.fit(self, counter: Counter, next: u64) -> Bool {
 
 pub spec fn Timers.is_due(self, number: u64) -> Bool {
   @by_number.get(number) is some(timer) and timer.is_due(@schedule, @last_check)
+}
+
+pub spec fn Timers.due_since(self, number: u64) -> Int {
+  (@by_number.get(number) else Timer {}).due_since(@schedule)
 }
 
 pub spec fn Timers.has_expired(self, number: u64) -> Bool {
