@@ -106,6 +106,60 @@ fn many_timers(gaps: Size) {
   Console.print("{gaps} timers in {Clock.monotonic() - started}")
 }
 
+const long_gap: u64 = 999_999
+
+fn with_long_gap() -> Resequencer<u64> {
+  schedule = Schedule.new(wait: 10, interval: 30, tries: 2, deadline: 100)
+  var buffer = Resequencer<u64>.with_schedule(0, Counter.of_bits(32), 1_000_000, schedule)
+  buffer.insert(long_gap, long_gap)
+  buffer
+}
+
+fn keep_to_ten_seconds(started: MonotonicTime) {
+  if Clock.monotonic() - started >= 10s { panic("a long gap took 10 seconds") }
+}
+
+// Checks whenever it's told to, with a small budget, until the gap is given up on.
+fn wait_out_long_gap() {
+  started = Clock.monotonic()
+  var buffer = with_long_gap(), requests: u64 = 0, log = List<Text>()
+  while buffer.next_check() is some(now) {
+    checked = buffer.check(now, budget: 32)
+    for event in checked.events { log.push("{event} at {now}") }
+    for span in checked.requests {
+      turn: u64 = if requests < long_gap { 10 } else { 40 }
+      if now != turn or span.first != requests % long_gap { panic("asked for {span} at {now}") }
+      requests += span.size()
+    }
+
+    keep_to_ten_seconds(started)
+  }
+
+  if requests != 2 * long_gap { panic("{requests} numbers were asked for") }
+  if log != ["skipped(0-999998) at 100"] { panic("the checks gave {log}") }
+  Console.print("a long gap was waited out in {Clock.monotonic() - started}")
+}
+
+// Fills the gap, and checks after each arrival.
+fn fill_long_gap(is_backward: Bool) {
+  started = Clock.monotonic()
+  var buffer = with_long_gap()
+  for arrived in 0..=long_gap {
+    if arrived > 0 {
+      number = if is_backward { long_gap - arrived } else { arrived - 1 }
+      buffer.insert(number, number)
+    }
+
+    checked = buffer.check(0, budget: 1000)
+    if not checked.events.is_empty() or not checked.requests.is_empty() { panic("a check acted") }
+    due: u64? = if arrived < long_gap { 10 } else { none }
+    if buffer.next_check() != due { panic("the wrong time was due after {arrived} arrivals") }
+    keep_to_ten_seconds(started)
+  }
+
+  Console.print("a long gap was filled in {Clock.monotonic() - started}")
+}
+
 // Widens the window for each of `count` items, and then narrows it as each is released.
 fn widen_and_narrow(count: Size) {
   started = Clock.monotonic()
@@ -132,5 +186,8 @@ fn main() {
   many_gaps(1_000_000)
   stalled_on_schedule()
   many_timers(1_000_000)
+  wait_out_long_gap()
+  fill_long_gap(is_backward: false)
+  fill_long_gap(is_backward: true)
   widen_and_narrow(4_000_000)
 }
