@@ -16,8 +16,8 @@
    nothing. Every other item is accepted.
 5. The list of gaps has every number that is holding up an item, and no others.
 6. The buffer never keeps more slots than its window, whatever arrives, and its memory doesn't grow
-   with the length of a stream. With a schedule, memory is still bounded by the window. That's the
-   window in force, however large an earlier one was.
+   with the length of a stream. With a schedule, memory is still bounded by the window, whether or
+   not I check. That's the window in force, however large an earlier one was.
 7. My program can import the package and be released, whatever type of item it uses, short of a
    `must finish` one.
 8. Making room never moves past more numbers than my limit.
@@ -33,6 +33,8 @@
 12. A check skips exactly the missing numbers whose deadline has come, and loses no accepted item.
 13. Once a change of window has succeeded, every arrival is judged by the new window.
 14. A change of window that fails gives a reason, and leaves the buffer as it was.
+15. The time that a check takes doesn't depend on the missing numbers that it leaves alone, beyond a
+    logarithmic factor. Nor does asking when to check.
 
 ## Other rules
 - To `insert`, `refusal` and `skip_to`, a number that's half a cycle or more ahead of `next` is late.

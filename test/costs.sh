@@ -67,3 +67,12 @@ for workload in full_window fill_backward get_nowhere list_gaps skip_each_gap sk
   measure $workload 16384
   expect_at_most "work for $workload" "$work" $((17 * small))
 done
+
+# No call pays for the timers that it leaves alone, whatever their state, beyond a logarithmic
+# factor. From 2^10 to 2^14, that makes 16 times the size 16 * 14 / 10 times the work.
+for backlog in unstarted waiting left_over asked due_again out_of_tries expiring; do
+  measure beside_a_backlog "1024, :$backlog"
+  small=$work
+  measure beside_a_backlog "16384, :$backlog"
+  expect_at_most "work beside a backlog that's $backlog" "$work" $((23 * small))
+done

@@ -290,3 +290,37 @@ pub fn skip_with_timers(n: Size) {
   while not buffer.skip_gap().is_empty() {}
   for jump in 2..n { _ = buffer.skip_to(u64(jump * n)) }
 }
+
+// Every state that a timer can be left alone in, and what it takes to keep a backlog of them there.
+// The first budget is for the checks that build the backlog up, and none means that there are none.
+pub table Backlog | wait: u64 | interval: u64 | tries: u64 | first_budget: u64? | expires: Bool {
+  unstarted       | 0         | 1             | 2          | none               | false
+  waiting         | 1 << 40   | 1             | 2          | 1                  | false
+  left_over       | 0         | 1             | 1 << 40    | 0                  | false
+  asked           | 0         | 1 << 40       | 2          | 1                  | false
+  due_again       | 0         | 1             | 1 << 40    | 2                  | false
+  out_of_tries    | 0         | 1             | 1          | 1                  | false
+  expiring        | 0         | 1 << 40       | 2          | 1                  | true
+}
+
+// With about `n` numbers missing throughout, each round has one or two go missing, arrive, be
+// passed, be started and be asked for. The work may grow as `n log n`.
+pub fn beside_a_backlog(n: Size, backlog: Backlog) {
+  deadline: u64 = if backlog.expires { u64(n) } else { 1 << 50 }
+  schedule = Schedule.new(backlog.wait, backlog.interval, backlog.tries, deadline)
+  var buffer = Resequencer<Int>.with_schedule(0, Counter.of_bits(32), 4 * n, schedule)
+  for now in 0..u64(n) {
+    buffer.insert(2 * now + 1, 0)
+    if backlog.first_budget is some(budget) { _ = buffer.check(now, budget) }
+  }
+
+  for now in u64(n)..2 * u64(n) {
+    buffer.insert(2 * now + 1, 0)
+    if now % 4 == 0 { buffer.insert(2 * now - u64(n / 2), 0) }
+    if not backlog.expires { _ = buffer.skip_to(2 * (now - u64(n))) }
+    buffer.set_window(3 * n + Int(now % 2) * n)
+    _ = buffer.next_check()
+    if backlog.first_budget is not none { _ = buffer.check(now, budget: 1) }
+    _ = buffer.next_check()
+  }
+}
