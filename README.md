@@ -212,9 +212,11 @@ that they add or pass. On our machine, an item in order took about 6 ns to inser
 reordered one 20 to 30 ns.
 
 A schedule adds a timer for each missing number, so there are never more than `window`. Each takes
-up to 160 bytes at the peak, and amortized constant time to add and to end. `check` and `next_check`
-look at every timer, but at no item that stays held, and a check sorts the numbers that are due. A
-buffer without a schedule allocates nothing for this, and carries only one empty pointer.
+up to 360 bytes at the peak. Adding or ending one takes amortized time in the logarithm of how many
+there are, and a check takes that much for each number that it starts, passes or asks for. It takes
+none for the other missing numbers, or for items that stay held. `next_check` takes constant time.
+On our machine, it took about 2 s to ask twice for each of a million numbers and give up on them.
+A buffer without a schedule allocates nothing for this, and carries only one empty pointer.
 
 ## What's proved
 **Each call,** for any counter, window and state of the buffer:

@@ -128,6 +128,7 @@ pub type Resequencer<T> {
   claim @slots.size <= @peak_slots and 2 * @peak_slots <= 3 * @window
   claim @slots.size == 0 or @slots[@slots.size - 1] is not none
   claim @size == @slots.count(slot => slot is not none)
+  claim if @timers is some(timers) { timers.counter == @counter }
 
   // With a schedule, each missing number has a timer, and no other number has.
   claim if @timers is not none {
@@ -184,7 +185,7 @@ pub fn Resequencer.with_schedule(
   }
 
   var buffer = Resequencer<T>.new(first, counter, window)
-  buffer.timers = Box.of(Timers.new(schedule))
+  buffer.timers = Box.of(Timers.new(counter, schedule))
   buffer
 }
 
@@ -277,7 +278,7 @@ pub fn Resequencer.insert(edit self, number: u64, take item: T) fails Refusal {
     @slots[offset] = item
     if edit @timers is some(timers) { timers.remove(Span { first: number, last: number }) }
   } else {
-    if edit @timers is some(timers) { timers.add(@counter, @next, @slots.size, offset) }
+    if edit @timers is some(timers) { timers.add(@next, @slots.size, offset) }
     while @slots.size < offset {
       invariant every at: Int { identical(@held(at), before.held(at)) }
 
@@ -585,9 +586,9 @@ pub fn Resequencer.check(edit self, now: u64, budget: u64) -> Checked<T> fails C
   edit timers = @timers else fail :no_schedule
   if now < timers.last_check { fail :time_went_back }
   timers.start_clocks(now)
-  events = @advance(timers.count_to_pass(@counter, @next))
+  events = @advance(timers.count_to_pass(@next))
   edit remaining = @timers else never
-  Checked { events, requests: remaining.ask(@counter, @next, budget) }
+  Checked { events, requests: remaining.ask(@next, budget) }
 }
 
 // The earliest time at which a request or a deadline is due, if one ever is. If that's past, or a

@@ -1,17 +1,24 @@
 // A scheduled buffer's timers, one for each number that's missing.
 //
-// They're kept apart from the buffer's slots, so that looking through them takes no time for the
-// items that are held. They're in no order, so that one can end in constant time.
+// They're kept apart from the buffer's slots, so that they take no time or memory for the items
+// that are held. Two agendas say which of them need attention, so that no call has to look at
+// the others.
+import ./agenda { Agenda, Alarm }
 import ./counter { Counter }
 import ./schedule { Schedule, Timer }
 import ./span { Span, numbers_in, spans_of }
 
 pub type Timers {
+  pub readonly counter: Counter,
   pub readonly schedule: Schedule,
 
   // The time of the last check, or 0 before any.
   pub readonly last_check: u64,
   pub readonly by_number: Map<u64, Timer>,
+
+  // Each of these has one alarm for each timer, at the same position as in `by_number`.
+  requests: Agenda,
+  clocks: Agenda,
 }
   // No number is asked for more often than the schedule allows.
   claim every _, timer in @by_number { timer.requests <= @schedule.tries }
@@ -19,40 +26,83 @@ pub type Timers {
     if timer.start is some(start) { start <= @last_check }
   }
 
-pub fn Timers.new(schedule: Schedule) -> Timers {
-  Timers { schedule, last_check: 0, by_number: Map() }
+  claim @requests.counter == @counter and @clocks.counter == @counter
+  claim @requests.alarms.size == @by_number.size and @clocks.alarms.size == @by_number.size
+  claim every at in 0..@by_number.size {
+    number = @by_number.key_at(at)
+    timer = @by_number.value_at(at)
+    @requests.alarms[at] == request_alarm(number, timer, @schedule)
+      and @clocks.alarms[at] == clock_alarm(number, timer, @schedule)
+  }
+
+// When a number is next due to be asked for.
+fn request_alarm(number: u64, timer: Timer, schedule: Schedule) -> Alarm? {
+  Alarm { time: try timer.request_time(schedule), number }
+}
+
+// When a number's clock needs attention: at once if it hasn't started, and then at its deadline.
+fn clock_alarm(number: u64, timer: Timer, schedule: Schedule) -> Alarm? {
+  if timer.start is none { return Alarm { time: 0, number } }
+  Alarm { time: try timer.deadline_time(schedule), number }
+}
+
+pub fn Timers.new(counter: Counter, schedule: Schedule) -> Timers {
+  empty = Agenda.new(counter)
+  Timers { counter, schedule, last_check: 0, by_number: Map(), requests: empty, clocks: empty }
+}
+
+// Adds or replaces a number's timer, along with its alarms.
+fn Timers.put(edit self, number: u64, timer: Timer) {
+  spec before = old self
+
+  proved require timer.requests <= @schedule.tries and (timer.start else 0) <= @last_check
+
+  claim @keeps_settings(before) and @last_check == before.last_check
+  claim every other: u64 {
+    @by_number.get(other) == if other == number { timer } else { before.by_number.get(other) }
+  }
+
+  at = @by_number.position_or_insert(number, timer)
+  @by_number.value_at(at) = timer
+  @requests.set(at, request_alarm(number, timer, @schedule))
+  @clocks.set(at, clock_alarm(number, timer, @schedule))
 }
 
 // Adds a timer with no clock yet for each number that's `start..stop` ahead of `next`.
-pub fn Timers.add(edit self, counter: Counter, next: u64, start: Size, stop: Size) {
+pub fn Timers.add(edit self, next: u64, start: Size, stop: Size) {
   spec before = old self
 
-  proved require counter.has(next) and start <= stop <= counter.max_window()
+  proved require @counter.has(next) and start <= stop <= @counter.max_window()
 
   claim never panics
-  claim @schedule == before.schedule and @last_check == before.last_check
+  claim @keeps_settings(before) and @last_check == before.last_check
   claim every number: u64 {
-    if counter.has(number) and start <= counter.steps(next, number) < stop {
+    if @counter.has(number) and start <= @counter.steps(next, number) < stop {
       @by_number.get(number) == Timer {}
     } else {
       @by_number.get(number) == before.by_number.get(number)
     }
   }
 
-  for offset in start..stop { @by_number[counter.after(next, u64(offset))] = Timer {} }
+  for offset in start..stop { @put(@counter.after(next, u64(offset)), Timer {}) }
 }
 
 pub fn Timers.remove(edit self, span: Span) {
   spec before = old self
 
   claim never panics
-  claim @schedule == before.schedule and @last_check == before.last_check
+  claim @keeps_settings(before) and @last_check == before.last_check
   claim every number: u64 {
     @by_number.get(number)
       == if span.first <= number <= span.last { none } else { before.by_number.get(number) }
   }
 
-  for done in 0..span.size() { @by_number.swap_remove(span.first + done) }
+  for done in 0..span.size() {
+    at = @by_number.position(span.first + done) else continue
+    @by_number.swap_remove(span.first + done)
+    @requests.swap_remove(at)
+    @clocks.swap_remove(at)
+  }
 }
 
 // Frees the storage that's left over from timers that have ended.
@@ -60,10 +110,12 @@ pub fn Timers.shrink_to_fit(edit self) {
   spec before = old self
 
   claim never panics
-  claim @schedule == before.schedule and @last_check == before.last_check
+  claim @keeps_settings(before) and @last_check == before.last_check
   claim every number: u64 { @by_number.get(number) == before.by_number.get(number) }
 
   @by_number.shrink_to_fit()
+  @requests.shrink_to_fit()
+  @clocks.shrink_to_fit()
 }
 
 // Begins a check. Each timer that has no clock gets one.
@@ -73,33 +125,34 @@ pub fn Timers.start_clocks(edit self, now: u64) {
   proved require now >= @last_check
 
   claim never panics
-  claim @schedule == before.schedule and @last_check == now
+  claim @keeps_settings(before) and @last_check == now
   claim every number: u64 { @by_number.has(number) == before.by_number.has(number) }
   claim every number, timer in before.by_number { @by_number.get(number) == timer.started(now) }
 
   @last_check = now
-  for _, edit timer in @by_number {
-    if timer.start is none { timer.start = now }
+  for number in @clocks.rung_by(0) {
+    timer = @by_number[number]
+    if timer.start is none { @put(number, Timer { ..timer, start: now }) }
   }
 }
 
 // How far `next` has to move to be just past the furthest number whose deadline has come.
-pub fn Timers.count_to_pass(self, counter: Counter, next: u64) -> Int {
-  proved require @fit(counter, next)
+pub fn Timers.count_to_pass(self, next: u64) -> Int {
+  proved require @fit(next)
 
   claim never panics
   claim every number: u64 {
-    if @has_expired(number) { counter.steps(next, number) < result }
+    if @has_expired(number) { @counter.steps(next, number) < result }
   }
 
   claim result == 0 or any number: u64 {
-    @has_expired(number) and counter.steps(next, number) == result - 1
+    @has_expired(number) and @counter.steps(next, number) == result - 1
   }
 
   var count = 0
-  for number, timer in @by_number {
-    if timer.deadline_time(@schedule) is some(time) and time <= @last_check {
-      count = max(count, Int(counter.distance(next, number)) + 1)
+  for number in @clocks.rung_by(@last_check) {
+    if @by_number[number].start is not none {
+      count = max(count, Int(@counter.distance(next, number)) + 1)
     }
   }
 
@@ -108,26 +161,26 @@ pub fn Timers.count_to_pass(self, counter: Counter, next: u64) -> Int {
 
 // Asks for the numbers that have been due longest, up to the budget. Ties are broken, and the
 // numbers are returned, in sequence order from `next`.
-pub fn Timers.ask(edit self, counter: Counter, next: u64, budget: u64) -> List<Span> {
+pub fn Timers.ask(edit self, next: u64, budget: u64) -> List<Span> {
   spec before = old self
   spec asked = numbers_in(result)
 
-  proved require @fit(counter, next)
+  proved require @fit(next)
 
   claim never panics
-  claim @schedule == before.schedule and @last_check == before.last_check
+  claim @keeps_settings(before) and @last_check == before.last_check
   claim asked.size <= budget and every number in asked { before.is_due(number) }
   claim every j in 0..asked.size {
     every i in 0..j {
-      counter.steps(next, asked[i]) < counter.steps(next, asked[j])
+      @counter.steps(next, asked[i]) < @counter.steps(next, asked[j])
     }
   }
 
   claim every number: u64 {
     if before.is_due(number) and not asked.has(number) {
       asked.size == budget and every other in asked {
-        (before.due_since(other), counter.steps(next, other))
-          < (before.due_since(number), counter.steps(next, number))
+        (before.due_since(other), @counter.steps(next, other))
+          < (before.due_since(number), @counter.steps(next, number))
       }
     }
   }
@@ -135,41 +188,16 @@ pub fn Timers.ask(edit self, counter: Counter, next: u64, budget: u64) -> List<S
   claim every i in 1..result.size { result[i - 1].last + 1 != result[i].first }
   claim @has_counted(before, asked)
 
-  // A check that can't ask for anything shouldn't pay for a sort.
-  if budget == 0 { return [] }
-  var turns = @due_numbers().map(number => {
-    (@by_number[number].request_time(@schedule) else never, counter.distance(next, number))
-  })
+  // Asking for a number puts its next request in the future, so none comes up twice.
+  var offsets = List<u64>()
+  while u64(offsets.size) < budget and @requests.first() is some(due) and due.time <= @last_check {
+    timer = @by_number[due.number]
+    @put(due.number, Timer { ..timer, requests: timer.requests + 1, last_request: @last_check })
+    offsets.push(@counter.distance(next, due.number))
+  }
 
-  turns.sort()
-  if u64(turns.size) > budget { turns.truncate(Int(budget)) }
-  var offsets = turns.map(((_, offset)) => offset)
   offsets.sort()
-  due = offsets.map(offset => counter.after(next, offset))
-  for at, number in due {
-    invariant @has_counted(before, due[..at])
-
-    edit timer = @by_number[number]
-    timer.requests += 1
-    timer.last_request = @last_check
-  }
-
-  spans_of(due)
-}
-
-fn Timers.due_numbers(self) -> List<u64> {
-  claim never panics
-  claim every number: u64 { result.has(number) == @is_due(number) }
-  claim every j in 0..result.size {
-    every i in 0..j { result[i] != result[j] }
-  }
-
-  var due = List<u64>()
-  for number, timer in @by_number {
-    if timer.request_time(@schedule) is some(time) and time <= @last_check { due.push(number) }
-  }
-
-  due
+  spans_of(offsets.map(offset => @counter.after(next, offset)))
 }
 
 // The earliest time at which a check would have anything to do, but not before the last one.
@@ -180,13 +208,7 @@ pub fn Timers.next_check(self) -> u64? {
     if now >= @last_check and @has_work(now) { result is some(time) and time <= now }
   }
 
-  var earliest: u64? = none
-  for _, timer in @by_number {
-    if timer.start is none { return @last_check }
-    earliest = earlier(earliest, timer.request_time(@schedule))
-    earliest = earlier(earliest, timer.deadline_time(@schedule))
-  }
-
+  earliest = earlier(@requests.first()?.time, @clocks.first()?.time)
   max(try earliest, @last_check)
 }
 
@@ -197,10 +219,14 @@ fn earlier(a: u64?, b: u64?) -> u64? {
 
 // The claims above are written in these terms.
 
+pub spec fn Timers.keeps_settings(self, before: Timers) -> Bool {
+  @counter == before.counter and @schedule == before.schedule
+}
+
 // Every timer's number is in a window that starts at `next`.
-pub spec fn Timers.fit(self, counter: Counter, next: u64) -> Bool {
-  counter.has(next) and every number, _ in @by_number {
-    counter.has(number) and counter.steps(next, number) < 1 << 56
+pub spec fn Timers.fit(self, next: u64) -> Bool {
+  @counter.has(next) and every number, _ in @by_number {
+    @counter.has(number) and @counter.steps(next, number) < min(1 << 56, @counter.max_window())
   }
 }
 

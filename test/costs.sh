@@ -36,10 +36,10 @@ for window in 1024 1025 65537; do
   expect_at_most "bytes for a window of $window" "$heap" $((3 * 16 * window + 100))
 done
 
-# With a schedule, each missing number takes up to 160 bytes more.
+# With a schedule, each missing number takes up to 360 bytes more, and the schedule takes 400.
 for window in 1024 1026 65538; do
   measure all_missing $window
-  expect_at_most "bytes for $window with a schedule" "$heap" $(((3 * 16 + 160) * window + 200))
+  expect_at_most "bytes for $window with a schedule" "$heap" $(((3 * 16 + 360) * window + 400))
 done
 
 # A larger window takes no memory until it's used.
@@ -54,22 +54,29 @@ for workload in narrowed_at_once narrowed_slowly; do
   measure $workload 1
   one=$heap
   measure $workload 101
-  expect_at_most "bytes for each of $workload" $(((heap - one) / 100)) $(((3 * 16 + 160) * 4 + 400))
+  expect_at_most "bytes for each of $workload" $(((heap - one) / 100)) $(((3 * 16 + 360) * 4 + 400))
 done
 
 # Sixteen times the size should take 16 times the work, where quadratic work would take 256 times.
 for workload in full_window fill_backward get_nowhere list_gaps skip_each_gap skip_one_at_a_time \
   slide_window jump_far end_streams keep_a_backlog \
   list_gaps_while_stalled skip_gap_before_each_pop narrow_after_each_pop swing_window \
-  check_while_stalled check_after_filling skip_with_timers; do
+  check_while_stalled; do
   measure $workload 1024
   small=$work
   measure $workload 16384
   expect_at_most "work for $workload" "$work" $((17 * small))
 done
 
-# No call pays for the timers that it leaves alone, whatever their state, beyond a logarithmic
-# factor. From 2^10 to 2^14, that makes 16 times the size 16 * 14 / 10 times the work.
+# Changing a timer takes logarithmic time. From 2^10 to 2^14, that's 16 * 14 / 10 times the work.
+for workload in check_after_filling skip_with_timers; do
+  measure $workload 1024
+  small=$work
+  measure $workload 16384
+  expect_at_most "work for $workload" "$work" $((23 * small))
+done
+
+# Beyond that factor, no call pays for the timers that it leaves alone, whatever their state.
 for backlog in unstarted waiting left_over asked due_again out_of_tries expiring; do
   measure beside_a_backlog "1024, :$backlog"
   small=$work

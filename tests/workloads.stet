@@ -116,7 +116,8 @@ pub fn narrowed_at_once(count: Size) { narrowed(count, step: 1020) }
 pub fn narrowed_slowly(count: Size) { narrowed(count, step: 1) }
 
 // In the rest, the window has `n` slots, and the work should be in proportion to `n`. Most make
-// about `n` calls, so a call that looked at every slot would make that quadratic.
+// about `n` calls, so a call that looked at every slot would make that quadratic. Those that have
+// about `n` timers may take `n log n`.
 
 fn empty(n: Size) -> Resequencer<Int> { Resequencer<Int>.new(0, Counter.of_bits(32), n) }
 
