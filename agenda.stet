@@ -89,23 +89,79 @@ pub fn Agenda.shrink_to_fit(edit self) {
 
 // The earliest alarm. Of those that tie, it's the first in sequence order, so long as the numbers
 // all fit in one window.
-pub fn Agenda.first(self) -> Alarm? { @firsts.first() else none }
+pub fn Agenda.first(self) -> Alarm? {
+  claim never panics
+  claim if result is not none { @alarms.has(result) }
+  claim every at in 0..@alarms.size { rings_by(result, @alarms[at]) }
+  claim every next: u64 {
+    if @fits(next) {
+      every at in 0..@alarms.size { @comes_by(result, @alarms[at], next) }
+    }
+  }
+
+  if @firsts.is_empty() { return none }
+  proof @first_is_an_alarm(0)
+  prove every at in 0..@alarms.size { rings_by(@firsts[0], @alarms[at]) } by {
+    @root_is_earliest(at)
+  }
+
+  prove every next: u64 {
+    if @fits(next) {
+      every at in 0..@alarms.size { @comes_by(@firsts[0], @alarms[at], next) }
+    }
+  } by {
+    prove every at in 0..@alarms.size { @comes_by(@firsts[0], @alarms[at], next) } by {
+      @root_is_first(at, next)
+    }
+  }
+
+  @firsts[0]
+}
 
 // The numbers whose alarms have rung by this time, in no order. It takes logarithmic time for each.
 pub fn Agenda.rung_by(self, now: u64) -> List<u64> {
+  claim never panics
+  claim every at in 0..@alarms.size {
+    if @alarms[at] is some(alarm) and alarm.time <= now { result.has(alarm.number) }
+  }
+
+  claim every number in result {
+    any at in 0..@alarms.size {
+      @alarms[at] is some(alarm) and alarm.time <= now and alarm.number == number
+    }
+  }
+
   // These are the positions with such an alarm at or below them.
   var found = List<Int>(), done = 0
-  if has_rung(@first(), now) { found.push(0) }
+  if @has_rung_from(0, now) { found.push(0) }
   while done < found.size {
-    at = found[done]
-    for child in [2 * at + 1, 2 * at + 2] {
-      if child < @firsts.size and has_rung(@firsts[child], now) { found.push(child) }
+    decreases @firsts.size - done
+    invariant 0 <= done <= found.size
+    invariant every i in 0..found.size { i <= found[i] < @firsts.size }
+    invariant every j in 0..found.size {
+      every i in 0..j { found[i] < found[j] }
     }
 
+    invariant done == found.size or found[found.size - 1] <= 2 * found[done]
+    invariant @has_found(found, done, now)
+
+    at = found[done]
+    if @has_rung_from(2 * at + 1, now) { found.push(2 * at + 1) }
+    if @has_rung_from(2 * at + 2, now) { found.push(2 * at + 2) }
     done += 1
   }
 
+  prove every at in 0..@alarms.size {
+    if has_rung(@alarms[at], now) { found.has(at) }
+  } by {
+    @found_all(found, at, now)
+  }
+
   found.filter_map(at => if has_rung(@alarms[at], now) { @alarms[at]?.number } else { none })
+}
+
+fn Agenda.has_rung_from(self, at: Size, now: u64) -> Bool {
+  at < @firsts.size and has_rung(@firsts[at], now)
 }
 
 fn has_rung(alarm: Alarm?, now: u64) -> Bool { alarm is some(set) and set.time <= now }
@@ -130,4 +186,78 @@ fn earlier(a: Alarm?, b: Alarm?, counter: Counter) -> Alarm? {
   // Two numbers in one window are only further apart than this if the wrap is between them.
   is_wrapped = max(one.number, other.number) - min(one.number, other.number) > counter.max_window()
   if (one.number < other.number) != is_wrapped { a } else { b }
+}
+
+// The claims above are written in these terms.
+
+// Every alarm's number is in a window that starts at `next`.
+pub spec fn Agenda.fits(self, next: u64) -> Bool {
+  @counter.has(next) and every at in 0..@alarms.size { @is_in_window(@alarms[at], next) }
+}
+
+pub spec fn Agenda.is_in_window(self, alarm: Alarm?, next: u64) -> Bool {
+  set = alarm else return true
+  @counter.has(set.number) and 2 * (@counter.steps(next, set.number) + 1) < @counter.size()
+}
+
+// One alarm rings no later than the other.
+pub spec fn rings_by(a: Alarm?, b: Alarm?) -> Bool {
+  other = b else return true
+  a is some(one) and one.time <= other.time
+}
+
+// One alarm rings before the other, or at the same time and is no later in sequence.
+pub spec fn Agenda.comes_by(self, a: Alarm?, b: Alarm?, next: u64) -> Bool {
+  other = b else return true
+  a is some(one)
+    and (one.time, @counter.steps(next, one.number))
+      <= (other.time, @counter.steps(next, other.number))
+}
+
+// The search has the root if that has rung, and each such child of its first `done` positions.
+spec fn Agenda.has_found(self, found: [Int], done: Int, now: u64) -> Bool {
+  every at in 0..@firsts.size {
+    if has_rung(@firsts[at], now) and (at == 0 or found[..done].has((at - 1) / 2)) { found.has(at) }
+  }
+}
+
+proof fn Agenda.first_is_an_alarm(self, at: Int) {
+  require 0 <= at < @firsts.size
+  decreases @firsts.size - at
+
+  claim @alarms.has(@firsts[at])
+
+  if 2 * at + 1 < @firsts.size { @first_is_an_alarm(2 * at + 1) }
+  if 2 * at + 2 < @firsts.size { @first_is_an_alarm(2 * at + 2) }
+}
+
+proof fn Agenda.root_is_earliest(self, at: Int) {
+  require 0 <= at < @firsts.size
+  decreases at
+
+  claim rings_by(@firsts[0], @firsts[at]) and rings_by(@firsts[0], @alarms[at])
+
+  if at > 0 { @root_is_earliest((at - 1) / 2) }
+}
+
+proof fn Agenda.root_is_first(self, at: Int, next: u64) {
+  require 0 <= at < @firsts.size, @fits(next)
+  decreases at
+
+  claim @comes_by(@firsts[0], @firsts[at], next) and @comes_by(@firsts[0], @alarms[at], next)
+
+  prove every other in 0..@firsts.size { @is_in_window(@firsts[other], next) } by {
+    @first_is_an_alarm(other)
+  }
+
+  if at > 0 { @root_is_first((at - 1) / 2, next) }
+}
+
+proof fn Agenda.found_all(self, found: [Int], at: Int, now: u64) {
+  require 0 <= at < @firsts.size, @has_found(found, found.size, now)
+  decreases at
+
+  claim if has_rung(@firsts[at], now) { found.has(at) }
+
+  if at > 0 { @found_all(found, (at - 1) / 2, now) }
 }

@@ -58,6 +58,8 @@ pub fn Timer.request_time(self, schedule: Schedule) -> u64? {
     @is_due(schedule, now) == (result is some(time) and time <= now)
   }
 
+  claim if result is some(time) { time == @due_since(schedule) }
+
   start = try @start
   if @requests >= schedule.tries { return none }
   if @requests == 0 { return start.checked_add(schedule.wait) }

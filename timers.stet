@@ -28,11 +28,9 @@ pub type Timers {
 
   claim @requests.counter == @counter and @clocks.counter == @counter
   claim @requests.alarms.size == @by_number.size and @clocks.alarms.size == @by_number.size
-  claim every at in 0..@by_number.size {
-    number = @by_number.key_at(at)
-    timer = @by_number.value_at(at)
-    @requests.alarms[at] == request_alarm(number, timer, @schedule)
-      and @clocks.alarms[at] == clock_alarm(number, timer, @schedule)
+  claim every at, entry in @by_number.entry_list() {
+    @requests.alarms[at] == request_alarm(entry.key, entry.value, @schedule)
+      and @clocks.alarms[at] == clock_alarm(entry.key, entry.value, @schedule)
   }
 
 // When a number is next due to be asked for.
@@ -130,7 +128,22 @@ pub fn Timers.start_clocks(edit self, now: u64) {
   claim every number, timer in before.by_number { @by_number.get(number) == timer.started(now) }
 
   @last_check = now
-  for number in @clocks.rung_by(0) {
+  rung = @clocks.rung_by(0)
+  prove every number, timer in @by_number { timer.start is not none or rung.has(number) } by {
+    @has_alarms(number)
+  }
+
+  for done, number in rung {
+    invariant @keeps_settings(before) and @last_check == now
+    invariant every other: u64 {
+      @by_number.get(other)
+        == if rung[..done].has(other) and before.by_number.get(other) is some(was) {
+          was.started(now)
+        } else {
+          before.by_number.get(other)
+        }
+    }
+
     timer = @by_number[number]
     if timer.start is none { @put(number, Timer { ..timer, start: now }) }
   }
@@ -150,7 +163,14 @@ pub fn Timers.count_to_pass(self, next: u64) -> Int {
   }
 
   var count = 0
-  for number in @clocks.rung_by(@last_check) {
+  rung = @clocks.rung_by(@last_check)
+  prove every number: u64 {
+    if @has_expired(number) { rung.has(number) }
+  } by {
+    @has_alarms(number)
+  }
+
+  for number in rung {
     if @by_number[number].start is not none {
       count = max(count, Int(@counter.distance(next, number)) + 1)
     }
@@ -178,10 +198,7 @@ pub fn Timers.ask(edit self, next: u64, budget: u64) -> List<Span> {
 
   claim every number: u64 {
     if before.is_due(number) and not asked.has(number) {
-      asked.size == budget and every other in asked {
-        (before.due_since(other), @counter.steps(next, other))
-          < (before.due_since(number), @counter.steps(next, number))
-      }
+      asked.size == budget and every other in asked { before.goes_before(other, number, next) }
     }
   }
 
@@ -189,13 +206,42 @@ pub fn Timers.ask(edit self, next: u64, budget: u64) -> List<Span> {
   claim @has_counted(before, asked)
 
   // Asking for a number puts its next request in the future, so none comes up twice.
-  var offsets = List<u64>()
-  while u64(offsets.size) < budget and @requests.first() is some(due) and due.time <= @last_check {
+  var chosen = List<u64>()
+  while u64(chosen.size) < budget and @requests.first() is some(due) and due.time <= @last_check {
+    decreases budget - chosen.size
+    invariant @keeps_settings(before) and @last_check == before.last_check and @fit(next)
+    invariant chosen.size <= budget and every number in chosen { before.is_due(number) }
+    invariant every j in 0..chosen.size {
+      every i in 0..j { chosen[i] != chosen[j] }
+    }
+
+    invariant @has_counted(before, chosen)
+    invariant every number: u64 {
+      if before.is_due(number) and not chosen.has(number) {
+        every other in chosen { before.goes_before(other, number, next) }
+      }
+    }
+
+    prove @is_due(due.number) and not chosen.has(due.number)
+    prove @requests.fits(next)
+    prove every number: u64 {
+      if @is_due(number) and number != due.number { @goes_before(due.number, number, next) }
+    } by {
+      @has_alarms(number)
+    }
+
     timer = @by_number[due.number]
     @put(due.number, Timer { ..timer, requests: timer.requests + 1, last_request: @last_check })
-    offsets.push(@counter.distance(next, due.number))
+    chosen.push(due.number)
   }
 
+  prove every number: u64 {
+    if @is_due(number) { chosen.size == budget }
+  } by {
+    @has_alarms(number)
+  }
+
+  var offsets = chosen.map(number => @counter.distance(next, number))
   offsets.sort()
   spans_of(offsets.map(offset => @counter.after(next, offset)))
 }
@@ -238,6 +284,12 @@ pub spec fn Timers.due_since(self, number: u64) -> Int {
   (@by_number.get(number) else Timer {}).due_since(@schedule)
 }
 
+// One number has been due longer than the other, or as long and is earlier in sequence.
+pub spec fn Timers.goes_before(self, number: u64, other: u64, next: u64) -> Bool {
+  (@due_since(number), @counter.steps(next, number))
+    < (@due_since(other), @counter.steps(next, other))
+}
+
 pub spec fn Timers.has_expired(self, number: u64) -> Bool {
   @by_number.get(number) is some(timer) and timer.has_expired(@schedule, @last_check)
 }
@@ -259,5 +311,12 @@ pub spec fn Timers.has_counted(self, before: Timers, asked: [u64]) -> Bool {
     } else {
       @by_number.get(number) == before.by_number.get(number)
     }
+  }
+}
+
+proof fn Timers.has_alarms(self, number: u64) {
+  claim if @by_number.get(number) is some(timer) {
+    @requests.alarms.has(request_alarm(number, timer, @schedule))
+      and @clocks.alarms.has(clock_alarm(number, timer, @schedule))
   }
 }
