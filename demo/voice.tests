@@ -48,6 +48,32 @@ test "a gap is asked for at once, and what's left of it three ticks later" {
   ]
 }
 
+// The first stream's packet at this position, and the line that's printed when it's played.
+fn frame(at: Int) -> Input { :packet(0, u16.wrap(65_534 + at), "frame {at}") }
+
+fn played(at: Int) -> Text { "play {u16.wrap(65_534 + at)} frame {at}" }
+
+fn without_requests(lines: [Text]) -> List<Text> {
+  lines.filter(line => not line.starts_with("ask"))
+}
+
+test "every frame is played though each pair of packets is swapped" {
+  var inputs = List<Input>()
+  for at in 0..1000 { inputs.extend([frame(at ^ 1), :tick]) }
+  expect without_requests(printed(inputs)) == List.filled_by(1000, played)
+}
+
+test "every frame is played though one in 20 is resent a tick after it's asked for" {
+  var inputs = List<Input>()
+  for at in 0..1000 {
+    if at % 20 != 5 { inputs.push(frame(at)) }
+    inputs.push(:tick)
+    if at % 20 == 6 { inputs.push(frame(at - 1)) }
+  }
+
+  expect without_requests(printed(inputs)) == List.filled_by(1000, played)
+}
+
 test "a stream after a reset is asked for on the same schedule" {
   ticks = List.filled(7, Input.tick)
   reset: List<Input> = [:sender_reset(1, 0), :packet(1, 7, "a")]
