@@ -74,6 +74,28 @@ test "every frame is played though one in 20 is resent a tick after it's asked f
   expect without_requests(printed(inputs)) == List.filled_by(1000, played)
 }
 
+// How many ticks late a frame arrives, whether it was held up or resent.
+type Delay = Int where 0 <= it <= 4
+
+// The sender sends a frame on each tick of a phrase, and pauses for longer than the window between
+// phrases.
+test "no frame is silenced for being up to four ticks late" (phrases: List<List<Delay>>) {
+  var inputs = List<Input>(), sent = 0
+  for delays in phrases {
+    for now in 0..delays.size + 16 {
+      for at, delay in delays {
+        if at + delay == now { inputs.push(frame(sent + at)) }
+      }
+
+      inputs.push(:tick)
+    }
+
+    sent += delays.size
+  }
+
+  expect without_requests(printed(inputs)) == List.filled_by(sent, played)
+}
+
 test "a stream after a reset is asked for on the same schedule" {
   ticks = List.filled(7, Input.tick)
   reset: List<Input> = [:sender_reset(1, 0), :packet(1, 7, "a")]
