@@ -56,6 +56,9 @@
   budget doesn't limit skipping.
 - The voice demo asks for a number when it's first missed and once more three ticks later, for at
   most 8 numbers at a time. Its time counts every tick, even a silent one, and goes on across a reset.
+- When the voice demo accepts a packet that's then the only one held, the next four ticks play and
+  silence nothing. They still count as time, and end with a check. Making room, a reset and the end
+  of the call play at once.
 - A counter needs at least three numbers, since no window fits a smaller one.
 - A counter whose `lowest` is above its `highest`, or a count of bits outside 1 to 64, is the caller's
   bug, and panics.

@@ -35,8 +35,8 @@ lost 0-1
 e
 ```
 
-demo/voice.stet is a voice receiver that asks for resends. demo/batch.stet writes the results of
-parallel workers in input order.
+demo/voice.stet is a voice receiver that asks for resends, and plays four ticks behind so that they
+can arrive in time. demo/batch.stet writes the results of parallel workers in input order.
 
 ## Calls
 | Call | What it does |

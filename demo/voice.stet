@@ -1,5 +1,6 @@
 // A voice receiver. It reorders packets, asks for the missing ones, and plays one frame on each
-// tick of the sound card. A frame that's still missing in its turn is given up on.
+// tick of the sound card, after a short delay. A frame that's still missing in its turn is given
+// up on.
 import resequencer { Counter, Event, Resequencer, Schedule }
 
 // The sender starts a new stream at each reset, and counts them. Each message names its stream.
@@ -12,7 +13,17 @@ const jump_limit: u64 = 3000
 // The most frames to ask for at once.
 const request_budget: u64 = 8
 
-fn receive(edit buffer: Resequencer<Text>, number: u16, sound: Text, now: u64) {
+// How many ticks to let pass before sound starts, or starts again. Each later frame has that long
+// to be late or resent, so make it longer than a round trip, and shorter than the window.
+const playout_delay: u64 = 4
+
+fn receive(
+  edit buffer: Resequencer<Text>,
+  edit quiet_until: u64,
+  number: u16,
+  sound: Text,
+  now: u64,
+) {
   // Live sound can't wait, so a packet beyond the window pushes the oldest numbers out. Within the
   // limit that trusts its number, so authenticate a real packet first.
   play(buffer.make_room_for(number, jump_limit))
@@ -21,6 +32,7 @@ fn receive(edit buffer: Resequencer<Text>, number: u16, sound: Text, now: u64) {
     return
   }
 
+  if buffer.size == 1 { quiet_until = now + playout_delay }
   check(edit buffer, now)
 }
 
@@ -53,15 +65,15 @@ fn run(inputs: [Input]) {
   schedule = Schedule.new(wait: 0, interval: 3, tries: 2, deadline: none)
   counter = Counter.of_bits(16)
   var buffer = Resequencer<Text>.with_schedule(first: 65_534, counter, window: 8, schedule)
-  var current: Stream = 0, now: u64 = 0
+  var current: Stream = 0, now: u64 = 0, quiet_until: u64 = 0
   for input in inputs {
     // The buffer only sees numbers, so it's up to us to keep other streams away from it.
     match input {
       :packet(stream, number, sound) if stream == current =>
-        receive(edit buffer, number, sound, now)
+        receive(edit buffer, edit quiet_until, number, sound, now)
       :packet(stream, number, _) => Console.print("drop {number}: it's from stream {stream}")
       :tick => {
-        tick(edit buffer)
+        if now >= quiet_until { tick(edit buffer) }
         now += 1
         check(edit buffer, now)
       }
@@ -81,6 +93,10 @@ fn main() {
     :packet(0, 1, "me"),
     :packet(0, 65_535, "you"),
     :packet(0, 65_535, "you"),
+    :tick,
+    :tick,
+    :tick,
+    :tick,
     :tick,
     :tick,
     :tick,

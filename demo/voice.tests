@@ -7,6 +7,7 @@ test "the call is played in order, with silence for what was lost" {
   expect stdout.out.utf8_lossy().lines() == [
     "ask again for [65535, 0]",
     "drop 65535: an item with this number is already held",
+    "ask again for [0]",
     "play 65534 can",
     "play 65535 you",
     "silence for 0",
@@ -32,9 +33,64 @@ fn heard(inputs: [Input]) -> List<Text> {
   printed(inputs).filter(line => line.starts_with("play") or line.starts_with("silence"))
 }
 
-test "a gap is asked for at once, and what's left of it three ticks later" {
+fn ticks(count: Size) -> List<Input> { List.filled(count, Input.tick) }
+
+// Each line that the ticks after these inputs print, with its tick's number.
+fn printed_by_tick(inputs: List<Input>, count: Size) -> List<Text> {
+  var lines = List<Text>(), seen = printed_so_far(inputs).size
+  for tick in 1..=count {
+    so_far = printed_so_far(inputs + ticks(tick))
+    for line in so_far[seen..] { lines.push("{tick}: {line}") }
+    seen = so_far.size
+  }
+
+  lines
+}
+
+// What's printed before the call ends. A packet from another stream marks that place.
+fn printed_so_far(inputs: List<Input>) -> List<Text> {
+  lines = printed(inputs + [Input.packet(9, 0, "")])
+  copy lines[..lines.find("drop 0: it's from stream 9") else panic("the mark is missing")]
+}
+
+test "the first four ticks play nothing, but count as time and end with a check" {
   packets: List<Input> = [:packet(0, 65_534, "a"), :packet(0, 4, "b"), :packet(0, 5, "c")]
-  expect printed(packets + List.filled(8, Input.tick)) == [
+  expect printed_so_far(packets) == ["ask again for [65535, 0-3]"]
+  expect printed_by_tick(packets, 12) == [
+    "3: ask again for [65535, 0-3]",
+    "5: play 65534 a",
+    "6: silence for 65535",
+    "7: silence for 0",
+    "8: silence for 1",
+    "9: silence for 2",
+    "10: silence for 3",
+    "11: play 4 b",
+    "12: play 5 c",
+  ]
+}
+
+test "the delay starts again once the buffer has run empty" {
+  expect printed_by_tick([frame(0)], 7) == ["5: {played(0)}"]
+  resumed = [frame(0)] + ticks(7) + [frame(1)]
+  expect printed_so_far(resumed) == [played(0)]
+  expect printed_by_tick(resumed, 5) == ["5: {played(1)}"]
+}
+
+test "a packet that's refused doesn't start the delay again" {
+  refused = frame(each(0, -1, 20_000))
+  expect printed_by_tick([frame(0)] + ticks(3) + [refused], 2) == ["2: {played(0)}"]
+}
+
+test "making room, a reset and the end of the call don't wait for the delay" {
+  expect without_requests(printed_so_far([frame(0), frame(8)])) == [played(0)]
+  expect printed_so_far([frame(0), :sender_reset(1, 0)]) == [played(0)]
+  expect printed([frame(0)]) == [played(0)]
+}
+
+test "a gap is asked for at once, and what's left of it three ticks later" {
+  start: List<Input> = [:packet(0, 65_534, "a")]
+  packets: List<Input> = [:packet(0, 4, "b"), :packet(0, 5, "c")]
+  expect printed(start + ticks(4) + packets + ticks(8)) == [
     "ask again for [65535, 0-3]",
     "play 65534 a",
     "silence for 65535",
@@ -97,10 +153,10 @@ test "no frame is silenced for being up to four ticks late" (phrases: List<List<
 }
 
 test "a stream after a reset is asked for on the same schedule" {
-  ticks = List.filled(7, Input.tick)
-  reset: List<Input> = [:sender_reset(1, 0), :packet(1, 7, "a")]
-  expect printed(ticks + reset + ticks).filter(line => line.starts_with("ask"))
-    == ["ask again for [0-6]", "ask again for [3-6]"]
+  reset: List<Input> = [:sender_reset(1, 0), :packet(1, 0, "a")]
+  inputs = ticks(7) + reset + ticks(4) + [Input.packet(1, 7, "b")] + ticks(7)
+  expect printed(inputs).filter(line => line.starts_with("ask"))
+    == ["ask again for [1-6]", "ask again for [3-6]"]
 }
 
 test "a straggler from before a reset doesn't silence the new stream" {
@@ -113,14 +169,14 @@ test "a straggler from before a reset doesn't silence the new stream" {
 }
 
 test "a reset that arrives twice doesn't play a frame twice" {
-  twice: List<Input> = [:sender_reset(1, 700), :packet(1, 700, "once"), :tick]
-  expect heard(twice + twice) == ["play 700 once"]
+  twice: List<Input> = [:sender_reset(1, 700), :packet(1, 700, "once")]
+  expect heard(twice + ticks(5) + twice + ticks(5)) == ["play 700 once"]
 }
 
 test "a stray packet that's far ahead is dropped, and every real frame is played" {
-  stray_at = each(0..5)
+  stray_at = each(0..9)
   var inputs = List<Input>(), expected = List<Text>()
-  for at in 0..5 {
+  for at in 0..9 {
     number = u16.wrap(65_534 + at)
     if at == stray_at {
       inputs.push(:packet(0, number +% 20_000, "stray"))
@@ -128,9 +184,10 @@ test "a stray packet that's far ahead is dropped, and every real frame is played
     }
 
     inputs.extend([:packet(0, number, "frame {at}"), :tick])
-    expected.push("play {number} frame {at}")
+    if at >= 4 { expected.push(played(at - 4)) }
   }
 
+  for at in 5..9 { expected.push(played(at)) }
   var stdout = FakeStdout.new()
   with Console = edit stdout { run(inputs) }
   expect stdout.out.utf8_lossy() == expected.join("\n") + "\n"
