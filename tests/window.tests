@@ -27,6 +27,13 @@ test "a smaller window refuses what was inside the old one" {
   expect "{buffer.missing()}" == "[0, 2]"
 }
 
+test "being told that an item would fit reserves nothing" {
+  var buffer = holding([], window: 6)
+  expect buffer.refusal(5) is none
+  buffer.set_window(2)
+  expect buffer.insert(5, 5) fails :beyond_window
+}
+
 test "a window has to be one that a new buffer could have" {
   var buffer = holding([])
   expect buffer.set_window(0) fails :empty_window
