@@ -43,7 +43,7 @@ can arrive in time. demo/batch.stet writes the results of parallel workers in in
 |-|-|
 | `Resequencer<T>.new(first, counter, window)` | Makes a buffer. It fails unless `first` is in the counter's range, and the window is at least 1 and smaller than half that range. |
 | `insert(number, item)` | Holds an item. It fails with `:duplicate`, `:late`, `:beyond_window` or `:outside_counter`, and then changes nothing. |
-| `refusal(number)` | Says why `insert` would fail, if it would. Ask first if you can't copy the item, since a refused one is dropped. |
+| `refusal(number)` | Says why `insert` would fail, if it would. Ask first if you can't copy the item, since a refused one is dropped. The answer reserves nothing. |
 | `pop()` | Releases the next number and its item, or returns none if it hasn't arrived. |
 | `missing()` | Lists the gaps before the furthest item that is held. |
 | `set_window(window)` | Changes the window at once, without moving the buffer. It fails as `new` would for that window, or with `WindowInUse` if an item is held beyond it, and then changes nothing. |
@@ -76,6 +76,21 @@ keeps it. Any schedule carries on, with the last check's time and each number's 
 Otherwise the call fails with `WindowInUse`, whose `needed` is the smallest window that would do.
 You can set that now, and try again as items are released. Or give up on the first `needed - window`
 numbers with `skip_to`, and then the change succeeds.
+
+**Being told that an item would fit reserves nothing.** The buffer only knows of the items that it
+holds, so a smaller window, even `needed`, can leave out one that's on its way. That item is then
+refused and dropped. To narrow the window of a batch job without losing a result:
+
+1. Keep count of how many numbers there are from `next` to the furthest job that you've started,
+   including both. Call that `promised`. It goes down by one with each item that you pop.
+2. Once you want a smaller window, start a job only if it's less than `wanted` ahead of `next`.
+   Don't go by `refusal`, since the window in force is still wider. If tasks share the buffer, make
+   that test and update `promised` in one step.
+3. Call `set_window(max(wanted, promised))` at once, and again after you pop. That never fails
+   with `WindowInUse`, and the window comes down to `wanted` as the jobs finish. Don't skip to get
+   there sooner, since the results of the jobs that you skip are refused as late.
+
+`Batch` in tests/narrowing.tests takes these steps.
 
 ## Asking for resends
 Give the buffer a schedule, and call `check` after each arrival and on a timer. It keeps the timers
@@ -310,7 +325,8 @@ or a whole cycle of steps.
 - Whole streams with a schedule: over a lossy link, a receiver asks only for what it lacks, and gets
   every item that it accepted, in order.
 - Neither bound on delay could be any looser, and nor could the bound on the sender's lead.
-- The advice for a longer outage brings a stream back.
+- The advice for a longer outage brings a stream back, and a batch job that follows the advice on
+  narrowing loses no result, even with several workers.
 - Tasks can share a buffer as the batch demo does. The voice demo keeps its streams apart, and drops
   a stray that's past its limit.
 

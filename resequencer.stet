@@ -190,7 +190,8 @@ pub fn Resequencer.with_schedule(
 }
 
 // Changes the window at once, without moving the buffer. It fails if `new` would refuse this
-// window, or if an item is held beyond it, and then changes nothing.
+// window, or if an item is held beyond it, and then changes nothing. It doesn't know of items that
+// are on their way, so see README.md before you narrow a batch job's window.
 pub fn Resequencer.set_window(edit self, window: Size) fails SetupError | WindowInUse {
   spec before = old self
 
@@ -237,7 +238,8 @@ fn check_window(counter: Counter, window: Size) fails SetupError {
 }
 
 // Why an item with this number would be refused now, or none if it would be accepted. Ask before
-// you give up an item that you can't copy, or start work whose result wouldn't fit.
+// you give up an item that you can't copy, or start work whose result wouldn't fit. The answer
+// reserves nothing, so a smaller window can still leave the item out.
 pub fn Resequencer.refusal(self, number: u64) -> Refusal? {
   claim never panics
   claim terminates

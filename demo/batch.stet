@@ -4,7 +4,8 @@ import tasks
 
 const workers = 4
 
-// At most this many results are ever waiting, however slow the oldest job is.
+// At most this many results are ever waiting, however slow the oldest job is. `has_room_for`
+// reserves nothing, so to narrow the window while jobs are running, follow README.md's steps.
 const window = 6
 
 type Writer { buffer: Resequencer<Text> }

@@ -1,14 +1,26 @@
 // A batch job that narrows its window as README.md advises. Each result is its job's index.
-import resequencer { Counter, Resequencer, WindowInUse }
+import resequencer { Counter, Resequencer }
 import tasks
 
-type Batch { buffer: Resequencer<Int>, wanted: Size, written: List<Int> = [] }
+type Batch {
+  buffer: Resequencer<Int>,
+  wanted: Size,
+
+  // How many numbers there are from `next` to the furthest job that has started.
+  promised: Size = 0,
+  written: List<Int> = [],
+}
 
 fn Batch.new(window: Size) -> Batch {
   Batch { buffer: Resequencer<Int>.new(0, Counter.of_bits(64), window), wanted: window }
 }
 
-fn Batch.try_to_start(edit self, index: Size) -> Bool { @buffer.refusal(u64(index)) is none }
+fn Batch.try_to_start(edit self, index: Size) -> Bool {
+  ahead = @buffer.counter.distance(@buffer.next, u64(index))
+  if ahead >= @wanted { return false }
+  @promised = max(@promised, Int(ahead) + 1)
+  true
+}
 
 fn Batch.want_window(edit self, window: Size) {
   @wanted = window
@@ -18,16 +30,16 @@ fn Batch.want_window(edit self, window: Size) {
 // Takes one result, and writes all those whose turn has come.
 fn Batch.finish(edit self, index: Size) {
   @buffer.insert(u64(index), index) catch reason { panic("job {index} was refused: {reason}") }
-  while @buffer.pop() is some((_, result)) { @written.push(result) }
+  while @buffer.pop() is some((_, result)) {
+    @written.push(result)
+    @promised -= 1
+  }
+
   @fit_window()
 }
 
 fn Batch.fit_window(edit self) {
-  (@buffer.set_window(@wanted) catch WindowInUse(in_use) {
-    @buffer.set_window(in_use.needed)
-  }) catch reason {
-    panic("the window wasn't set: {reason}")
-  }
+  @buffer.set_window(max(@wanted, @promised)) catch reason { panic("no change: {reason}") }
 }
 
 test "a job that was started before the window was narrowed keeps its result" {
