@@ -1,10 +1,7 @@
 # Notes
 
 ## Open questions about the spec
-- What should `set_window` do when an item is held beyond the new window? The ticket lets the window
-  be smaller, and doesn't mention this case. Dropping the item would break rule 3, keeping it would
-  break rule 6, and the call may not move the buffer. So it fails with `WindowInUse`, which gives the
-  smallest window that would do, and changes nothing.
+None.
 
 ## Rules that must always hold
 1. My items come out in order, each at most once and under the number that I gave it, even when the
@@ -32,7 +29,8 @@
     longer, or as long and come earlier.
 12. A check skips exactly the missing numbers whose deadline has come, and loses no accepted item.
 13. Once a change of window has succeeded, every arrival is judged by the new window.
-14. A change of window that fails gives a reason, and leaves the buffer as it was.
+14. A change of window that fails gives a reason, and leaves the buffer as it was. A valid window
+    that would leave out a held item fails with `WindowInUse`, which gives the smallest that would do.
 15. The time that a check takes doesn't depend on the missing numbers that it leaves alone, beyond a
     logarithmic factor. Nor does asking when to check.
 

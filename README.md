@@ -247,8 +247,8 @@ A buffer without a schedule allocates nothing for this, and carries only one emp
 - `set_window` fails exactly when the window is invalid or an item is held beyond it, and then
   changes nothing. A success sets the window, and leaves `next`, the items and the gaps as they
   were.
-- `set_window` gives `new`'s reason for an invalid window, and any `needed` that it gives is exact.
-  That a held item always makes the reason `WindowInUse` is only tested.
+- `set_window` gives `new`'s reason for an invalid window. For a valid one that would leave out a
+  held item, it gives `WindowInUse`, with the smallest window that would do.
 - An item is accepted exactly when its number is in the window and isn't held already. Otherwise
   the reason is the right one, and nothing changes.
 - `missing` lists exactly the numbers that are absent before the furthest item, in order, once each.

@@ -210,6 +210,10 @@ pub fn Resequencer.set_window(edit self, window: Size) fails SetupError | Window
     fails SetupError(reason) and reason == :window_too_large
   }
 
+  claim if 0 < 2 * window < before.counter.size() and not before.fits_in(window) {
+    fails WindowInUse
+  }
+
   claim if fails WindowInUse(in_use) {
     before.fits_in(in_use.needed) and not before.fits_in(in_use.needed - 1)
   }
