@@ -136,13 +136,14 @@ pub fn Agenda.rung_by(self, now: u64) -> List<u64> {
   if @has_rung_from(0, now) { found.push(0) }
   while done < found.size {
     decreases @firsts.size - done
-    invariant 0 <= done <= found.size
     invariant every i in 0..found.size { i <= found[i] < @firsts.size }
     invariant every j in 0..found.size {
       every i in 0..j { found[i] < found[j] }
     }
 
     invariant done == found.size or found[found.size - 1] <= 2 * found[done]
+
+    // When every position is done, this says that the search missed nothing.
     invariant @has_found(found, done, now)
 
     at = found[done]

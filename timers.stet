@@ -129,12 +129,9 @@ pub fn Timers.start_clocks(edit self, now: u64) {
 
   @last_check = now
   rung = @clocks.rung_by(0)
-  prove every number, timer in @by_number { timer.start is not none or rung.has(number) } by {
-    @has_alarms(number)
-  }
+  prove every number, timer in @by_number { timer.start is not none or rung.has(number) }
 
   for done, number in rung {
-    invariant @keeps_settings(before) and @last_check == now
     invariant every other: u64 {
       @by_number.get(other)
         == if rung[..done].has(other) and before.by_number.get(other) is some(was) {
@@ -166,8 +163,6 @@ pub fn Timers.count_to_pass(self, next: u64) -> Int {
   rung = @clocks.rung_by(@last_check)
   prove every number: u64 {
     if @has_expired(number) { rung.has(number) }
-  } by {
-    @has_alarms(number)
   }
 
   for number in rung {
