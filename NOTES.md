@@ -30,7 +30,8 @@ None.
 12. A check skips exactly the missing numbers whose deadline has come, and loses no accepted item.
 13. Once a change of window has succeeded, every arrival is judged by the new window.
 14. A change of window that fails gives a reason, and leaves the buffer as it was. A valid window
-    that would leave out a held item fails with `WindowInUse`, which gives the smallest that would do.
+    that would leave out a held item fails with `WindowInUse`, which gives the smallest that
+    would do.
 15. The time that a check takes doesn't depend on the missing numbers that it leaves alone, beyond a
     logarithmic factor. Nor does asking when to check.
 

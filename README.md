@@ -169,7 +169,8 @@ the last check's time. A time past 2^64 - 1 never comes.
   holds them up until you skip it.
 - **budget:** as many numbers as the sender can resend at once. While some are left over,
   `next_check` says that a check is due already, so pace your timer if the budget is meant to limit
-  a rate. With a budget of 0, a loop like the one above would never end.
+  a rate. With a budget of 0, a loop like the one above would never end. Numbers take turns, but one
+  whose turn hasn't come by its deadline is still skipped.
 
 Choose a window that holds all that arrives within the deadline. A resent item has to keep to the
 bound on delay below, like any other.
@@ -269,7 +270,8 @@ A buffer without a schedule allocates nothing for this, and carries only one emp
 - A check skips exactly the missing numbers whose deadline has come, and stops just past the last.
 - It asks only for numbers that are still missing and are due, once each, in order, and in as few
   spans as that order allows. It keeps to the budget, and leaves out one that's due only if the
-  whole budget went to earlier ones.
+  whole budget went to numbers that have been due longer, or as long and come earlier.
+- Once a number has been left out, none that was asked for instead is asked for again ahead of it.
 - Each request uses one try, nothing else does, and no number uses more than the schedule's.
 - `next_check` is the first time, from the last check's on, at which a check would start a clock or
   find a request or a deadline due. It's none only if there's no such time.
@@ -319,16 +321,18 @@ or a whole cycle of steps.
   peak given above (test/costs.sh). A new buffer takes none, and once it has grown, `insert` asks
   for no more.
 - A larger window takes no more memory while it's unused, and a smaller one gives storage back.
-- Each call's work grows as the section on costs says. The same script counts it at two sizes.
+- Each call's work grows as the section on costs says. The same script counts it at two sizes,
+  and beside a backlog of timers in each state that they can be in.
 - With a schedule, memory doesn't grow with the stream either, and a timer takes no more than is
-  said above. A million arrivals, each with a check, take under 10 seconds (test/large.stet).
+  said above. A million arrivals, each with a check, take under 10 seconds, and so does filling or
+  waiting out a gap of a million (test/large.stet).
 - Whole streams with a schedule: over a lossy link, a receiver asks only for what it lacks, and gets
   every item that it accepted, in order.
 - Neither bound on delay could be any looser, and nor could the bound on the sender's lead.
 - The advice for a longer outage brings a stream back, and a batch job that follows the advice on
   narrowing loses no result, even with several workers.
-- Tasks can share a buffer as the batch demo does. The voice demo keeps its streams apart, and drops
-  a stray that's past its limit.
+- Tasks can share a buffer as the batch demo does. The voice demo keeps its streams apart, drops a
+  stray that's past its limit, and plays a steady sender's frames that are up to four ticks late.
 
 Tests also compare every call's exact answer with a plain model, and run streams of ten million
-items. The times in nanoseconds were only measured.
+items. The times on our machine were only measured.

@@ -222,6 +222,8 @@ spec fn Agenda.has_found(self, found: [Int], done: Int, now: u64) -> Bool {
   }
 }
 
+// Each of these lemmas carries a fact along one path of the tree.
+
 proof fn Agenda.first_is_an_alarm(self, at: Int) {
   require 0 <= at < @firsts.size
   decreases @firsts.size - at

@@ -309,6 +309,7 @@ pub spec fn Timers.has_counted(self, before: Timers, asked: [u64]) -> Bool {
   }
 }
 
+// The type's claim goes by position, and this finds the same alarms by number.
 proof fn Timers.has_alarms(self, number: u64) {
   claim if @by_number.get(number) is some(timer) {
     @requests.alarms.has(request_alarm(number, timer, @schedule))
