@@ -8,31 +8,27 @@ None.
    counter wraps, as long as I keep to README.md's bounds.
 2. Every number that the buffer moves past is either released or reported as skipped, exactly once.
 3. An item that was accepted is never lost, and a number is skipped only when I say so: by a call
-   that gives up, or by a check once my schedule's deadline for it has come.
-4. A duplicate, a late item or one beyond the window is refused with the right reason, and changes
-   nothing. Every other item is accepted.
+   that gives up, or by a check, which skips exactly the missing numbers whose deadline has come.
+4. A duplicate, a late item or one beyond the window in force is refused with the right reason, and
+   changes nothing. Every other item is accepted.
 5. The list of gaps has every number that is holding up an item, and no others.
-6. The buffer never keeps more slots than its window, whatever arrives, and its memory doesn't grow
-   with the length of a stream. With a schedule, memory is still bounded by the window, whether or
-   not I check. That's the window in force, however large an earlier one was.
+6. The buffer never keeps more slots than the window in force, however large an earlier one was. Its
+   memory is bounded by that window, and doesn't grow with the length of a stream, even if it has a
+   schedule and I never check.
 7. My program can import the package and be released, whatever type of item it uses, short of a
    `must finish` one.
-8. Making room never moves past more numbers than my limit.
-9. An old item that's at most `range - window - limit` behind `next` never moves the buffer and is
-   never accepted. That's the window in force when it arrives.
-10. With any valid window, if I make room for every arrival with one limit, keep to that delay, and
-    nothing arrives more than `limit` after the furthest arrival so far (at first, the number before
-    `first`), my items come out in order, each at most once. None is refused unless the buffer holds
-    it or has really moved past it.
-11. A number is asked for only while it's missing, never before it's due, and at most as often as my
-    tries. One that's due is left out only if the whole budget went to numbers that have been due
-    longer, or as long and come earlier.
-12. A check skips exactly the missing numbers whose deadline has come, and loses no accepted item.
-13. Once a change of window has succeeded, every arrival is judged by the new window.
-14. A change of window that fails gives a reason, and leaves the buffer as it was. A valid window
+8. Making room never moves past more numbers than my limit. An old item that's at most
+   `range - window - limit` behind `next`, by the window in force when it arrives, never moves the
+   buffer and is never accepted. If I make room for every arrival with one limit, and keep to
+   README.md's bounds on delay and on the sender's lead, then with any valid window no item is
+   refused unless the buffer holds it or has really moved past it.
+9. A number is asked for only while it's missing, never before it's due, and at most as often as my
+   tries. One that's due is left out only if the whole budget went to numbers that have been due
+   longer, or as long and come earlier.
+10. A change of window that fails gives a reason, and leaves the buffer as it was. A valid window
     that would leave out a held item fails with `WindowInUse`, which gives the smallest that
     would do.
-15. The time that a check takes doesn't depend on the missing numbers that it leaves alone, beyond a
+11. The time that a check takes doesn't depend on the missing numbers that it leaves alone, beyond a
     logarithmic factor. Nor does asking when to check.
 
 ## Other rules
@@ -43,21 +39,14 @@ None.
 - A refused `skip_to` or `restart` changes nothing.
 - `skip_to(next)`, and `flush` on an empty buffer, do nothing and return no events.
 - After a `flush`, the stream can carry on from `next`. Stragglers from before it are late.
-- `restart` keeps the counter, the window, the schedule and the last check's time, and doesn't report
-  the numbers between the two streams.
-- `set_window(0)` fails with `:empty_window` even while items are held.
 - `make_room_for` ignores a number that is outside the counter, but a limit that's too large fails
   even then.
+- On a buffer that has no schedule, nothing is ever due.
+- A check's budget doesn't limit how many numbers it skips.
+- A counter needs at least three numbers, since no window fits a smaller one.
 - After an outage that's past its limit, the voice demo drops packets until the sender resets or the
   counter comes round.
-- On a buffer that has no schedule, a check fails with `:no_schedule`, and nothing is ever due.
-- A number whose deadline has come is skipped and not asked for, even if a request is due too. The
-  budget doesn't limit skipping.
 - The voice demo asks for a number when it's first missed and once more three ticks later, for at
   most 8 numbers at a time. Its time counts every tick, even a silent one, and goes on across a reset.
 - When the voice demo accepts a packet that's then the only one held, the next four ticks play and
-  silence nothing. They still count as time, and end with a check. Making room, a reset and the end
-  of the call play at once.
-- A counter needs at least three numbers, since no window fits a smaller one.
-- A counter whose `lowest` is above its `highest`, or a count of bits outside 1 to 64, is the caller's
-  bug, and panics.
+  silence nothing, though each still ends with a check. Only ticks wait for this delay.
