@@ -31,11 +31,37 @@ test "each refusal has its reason, and the first copy of an item is the one that
   expect buffer.insert(95, "third") fails :late
 }
 
+expect "{Refusal.outside_counter}" == "this number is outside the counter's range"
+
 test "bad settings are refused" {
   expect buffer_at(0, window: 0) fails :empty_window
   expect buffer_at(0, window: 50) fails :window_too_large
   expect buffer_at(100) fails :first_outside_counter
   expect buffer_at(99, window: 49).window == 49
+}
+
+test "each bad setting has its own message" {
+  expect "{SetupError.empty_window}" == "the window must have room for at least one item"
+  expect "{SetupError.window_too_large}"
+    == "the window must be smaller than half the counter's range"
+  expect "{SetupError.first_outside_counter}" == "the first number is outside the counter's range"
+}
+
+test "the smallest counter that works has three numbers" {
+  expect Resequencer<Text>.new(5, Counter { lowest: 5, highest: 6 }, 1) fails :window_too_large
+
+  var buffer = Resequencer<Text>.with_schedule(
+    7,
+    Counter { lowest: 5, highest: 7 },
+    1,
+    Schedule(wait: 10, interval: 30, tries: 2, deadline: 100),
+  )
+  expect buffer.insert(5, "a") fails :beyond_window
+  expect buffer.insert(6, "b") fails :late
+  expect buffer.make_room_for(5, limit: 2) fails LimitTooLarge {}
+  expect buffer.make_room_for(5, limit: 1) == [:skipped(span(7, 7))]
+  buffer.insert(5, "a")
+  expect buffer.next_check() is none and buffer.pop() == (5, "a")
 }
 
 test "an old item is mistaken for a new one only when the window comes round to it" {
@@ -47,6 +73,16 @@ test "an old item is mistaken for a new one only when the window comes round to 
   }
 
   expect buffer.refusal(0) is none
+}
+
+test "a sender that gets a whole cycle ahead overtakes the items that are held" {
+  var buffer = Resequencer<u64>.new(0, Counter.of_bits(8), 8)
+  for item in u64(1)..=7 { buffer.insert(item, item) }
+  for item in u64(8)..=127 { expect buffer.insert(item, item) fails :beyond_window }
+  for item in u64(128)..=255 { expect buffer.insert(item, item) fails :late }
+  buffer.insert(0, 256)
+  items: List<u64> = [256, 1, 2, 3, 4, 5, 6, 7]
+  expect buffer.flush() == items.map(item => Event<u64>.released(item % 256, item))
 }
 
 test "an item that is itself none isn't taken for a gap" {

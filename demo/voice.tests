@@ -76,6 +76,14 @@ test "the delay starts again once the buffer has run empty" {
   expect printed_by_tick(resumed, 5) == ["5: {played(1)}"]
 }
 
+test "a second packet doesn't start the delay again" {
+  inputs = [frame(0)] + ticks(2) + [frame(1)]
+  expect printed_so_far(inputs) == []
+
+  // These are the call's fifth and sixth ticks.
+  expect printed_by_tick(inputs, 4) == ["3: {played(0)}", "4: {played(1)}"]
+}
+
 test "a packet that's refused doesn't start the delay again" {
   refused = frame(each(0, -1, 20_000))
   expect printed_by_tick([frame(0)] + ticks(3) + [refused], 2) == ["2: {played(0)}"]
@@ -197,6 +205,20 @@ test "one packet pushes out at most 3,000 frames" {
   expect heard([:sender_reset(1, 0), :packet(1, 3007, "in reach")])
     == ["silence for 0-2999", "silence for 3000-3006", "play 3007 in reach"]
   expect heard([:sender_reset(1, 0), :packet(1, 3008, "too far")]) == []
+}
+
+test "after an outage that's past the limit, packets are dropped until the sender resets" {
+  outage: List<Input> = [:packet(0, 65_534, "a"), :packet(0, 3100, "b"), :packet(0, 3101, "c")]
+  reset = outage + [Input.sender_reset(1, 3102)]
+  expect printed_so_far(reset) == [
+    "drop 3100: this number is ahead of the window",
+    "drop 3101: this number is ahead of the window",
+    "play 65534 a",
+  ]
+
+  resumed = reset + [Input.packet(1, 3102, "d")]
+  expect printed_so_far(resumed) == printed_so_far(reset)
+  expect printed(resumed) == printed_so_far(reset) + ["play 3102 d"]
 }
 
 // What else may turn up during stream 2: packets of the streams on either side, and repeats of the

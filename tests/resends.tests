@@ -1,6 +1,6 @@
 // Buffers with a schedule, as their user sees them.
 import random
-import resequencer { Counter, Resequencer, Schedule }
+import resequencer { CheckError, Counter, Resequencer, Schedule }
 
 fn usual() -> Schedule { Schedule(wait: 10, interval: 30, tries: 2, deadline: 100) }
 
@@ -197,6 +197,29 @@ test "a time beyond a u64 never comes" {
   expect check(edit buffer, top - 19) == ""
   expect check(edit buffer, top - 9) == "ask [0]" and buffer.next_check() is none
   expect check(edit buffer, top) == ""
+}
+
+expect "{CheckError.no_schedule}" == "the buffer was made without a schedule"
+expect "{CheckError.time_went_back}" == "this time is before the last check's"
+
+test "skipping a gap leaves the later numbers their turns, and a flush ends every timer" {
+  var buffer = holding([2, 5])
+  expect check(edit buffer, 0) == "" and check(edit buffer, 10, budget: 3) == "ask [0-1, 3]"
+  expect "{buffer.skip_gap()}" == "[skipped(0-1)]"
+  expect check(edit buffer, 40, budget: 1) == "ask [4]"
+  expect check(edit buffer, 40, budget: 1) == "ask [3]" and buffer.next_check() == 70
+  expect "{buffer.flush()}" == "[released(2, 2), skipped(3-4), released(5, 5)]"
+  expect buffer.next_check() is none
+}
+
+test "a copy of a buffer has its own timers and its own time" {
+  var original = holding([2])
+  expect check(edit original, 0) == ""
+  var copied = copy original
+  copied.insert(0, 0)
+  expect check(edit copied, 20) == "ask [1]"
+  expect check(edit original, 10) == "ask [0-1]"
+  expect copied.next_check() == 50 and original.next_check() == 40
 }
 
 type Tiny = Int where 0 <= it <= 5
