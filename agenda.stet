@@ -92,25 +92,25 @@ pub fn Agenda.shrink_to_fit(edit self) {
 pub fn Agenda.first(self) -> Alarm? {
   claim never panics
   claim if result is not none { @alarms.has(result) }
-  claim every at in 0..@alarms.size { rings_by(result, @alarms[at]) }
+  claim every at in 0..@alarms.size { is_no_later(result, @alarms[at]) }
   claim every next: u64 {
     if @fits(next) {
-      every at in 0..@alarms.size { @comes_by(result, @alarms[at], next) }
+      every at in 0..@alarms.size { @are_in_order(result, @alarms[at], next) }
     }
   }
 
   if @firsts.is_empty() { return none }
   proof @first_is_an_alarm(0)
-  prove every at in 0..@alarms.size { rings_by(@firsts[0], @alarms[at]) } by {
+  prove every at in 0..@alarms.size { is_no_later(@firsts[0], @alarms[at]) } by {
     @root_is_earliest(at)
   }
 
   prove every next: u64 {
     if @fits(next) {
-      every at in 0..@alarms.size { @comes_by(@firsts[0], @alarms[at], next) }
+      every at in 0..@alarms.size { @are_in_order(@firsts[0], @alarms[at], next) }
     }
   } by {
-    prove every at in 0..@alarms.size { @comes_by(@firsts[0], @alarms[at], next) } by {
+    prove every at in 0..@alarms.size { @are_in_order(@firsts[0], @alarms[at], next) } by {
       @root_is_first(at, next)
     }
   }
@@ -172,12 +172,13 @@ fn first_from(at: Size, alarms: [Alarm?], firsts: [Alarm?], counter: Counter) ->
   proved require at < alarms.size
 
   var first = alarms[at]
-  if 2 * at + 1 < firsts.size { first = earlier(first, firsts[2 * at + 1], counter) }
-  if 2 * at + 2 < firsts.size { first = earlier(first, firsts[2 * at + 2], counter) }
+  if 2 * at + 1 < firsts.size { first = first_of(first, firsts[2 * at + 1], counter) }
+  if 2 * at + 2 < firsts.size { first = first_of(first, firsts[2 * at + 2], counter) }
   first
 }
 
-fn earlier(a: Alarm?, b: Alarm?, counter: Counter) -> Alarm? {
+// The alarm that rings sooner, or if they tie, the one whose number comes first in sequence.
+fn first_of(a: Alarm?, b: Alarm?, counter: Counter) -> Alarm? {
   one = a else return b
   other = b else return a
   if one.time != other.time {
@@ -202,13 +203,13 @@ pub spec fn Agenda.is_in_window(self, alarm: Alarm?, next: u64) -> Bool {
 }
 
 // One alarm rings no later than the other.
-pub spec fn rings_by(a: Alarm?, b: Alarm?) -> Bool {
+pub spec fn is_no_later(a: Alarm?, b: Alarm?) -> Bool {
   other = b else return true
   a is some(one) and one.time <= other.time
 }
 
 // One alarm rings before the other, or at the same time and is no later in sequence.
-pub spec fn Agenda.comes_by(self, a: Alarm?, b: Alarm?, next: u64) -> Bool {
+pub spec fn Agenda.are_in_order(self, a: Alarm?, b: Alarm?, next: u64) -> Bool {
   other = b else return true
   a is some(one)
     and (one.time, @counter.steps(next, one.number))
@@ -238,7 +239,7 @@ proof fn Agenda.root_is_earliest(self, at: Int) {
   require 0 <= at < @firsts.size
   decreases at
 
-  claim rings_by(@firsts[0], @firsts[at]) and rings_by(@firsts[0], @alarms[at])
+  claim is_no_later(@firsts[0], @firsts[at]) and is_no_later(@firsts[0], @alarms[at])
 
   if at > 0 { @root_is_earliest((at - 1) / 2) }
 }
@@ -247,7 +248,8 @@ proof fn Agenda.root_is_first(self, at: Int, next: u64) {
   require 0 <= at < @firsts.size, @fits(next)
   decreases at
 
-  claim @comes_by(@firsts[0], @firsts[at], next) and @comes_by(@firsts[0], @alarms[at], next)
+  claim @are_in_order(@firsts[0], @firsts[at], next)
+    and @are_in_order(@firsts[0], @alarms[at], next)
 
   prove every other in 0..@firsts.size { @is_in_window(@firsts[other], next) } by {
     @first_is_an_alarm(other)

@@ -165,7 +165,7 @@ pub fn Resequencer.new(first: u64, counter: Counter, window: Size) -> Resequence
     }
   }
 
-  check_window(counter, window)
+  validate_window(counter, window)
   if not counter.has(first) { fail :first_outside_counter }
   Resequencer { counter, window, next: first, size: 0, slots: Deque(), peak_slots: 0, timers: none }
 }
@@ -223,7 +223,7 @@ pub fn Resequencer.set_window(edit self, window: Size) fails SetupError | Window
     if before.is_missing(number) { @reason_to_refuse(number) is none }
   }
 
-  check_window(@counter, window)
+  validate_window(@counter, window)
   if window < @slots.size { fail WindowInUse { needed: @slots.size } }
   @window = window
 
@@ -236,7 +236,7 @@ pub fn Resequencer.set_window(edit self, window: Size) fails SetupError | Window
   }
 }
 
-fn check_window(counter: Counter, window: Size) fails SetupError {
+fn validate_window(counter: Counter, window: Size) fails SetupError {
   if window == 0 { fail :empty_window }
   if window > counter.max_window() { fail :window_too_large }
 }
@@ -834,7 +834,7 @@ pub spec fn Resequencer.was_passed_over(self, number: u64, other: u64) -> Bool {
   @schedule() is some(schedule)
     and @timer(number) is some(timer)
     and @timer(other) is some(served)
-    and served.requests > 0
+    and served.tries_used > 0
     and timer.is_due(schedule, served.last_request)
 }
 

@@ -46,7 +46,7 @@ pub data Timer {
   start: u64? = none,
 
   // How often it has been asked for.
-  requests: u64 = 0,
+  tries_used: u64 = 0,
 
   // When it was last asked for, if it has been.
   last_request: u64 = 0,
@@ -61,8 +61,8 @@ pub fn Timer.request_time(self, schedule: Schedule) -> u64? {
   claim if result is some(time) { time == @due_since(schedule) }
 
   start = try @start
-  if @requests >= schedule.tries { return none }
-  if @requests == 0 { return start.checked_add(schedule.wait) }
+  if @tries_used >= schedule.tries { return none }
+  if @tries_used == 0 { return start.checked_add(schedule.wait) }
   @last_request.checked_add(schedule.interval)
 }
 
@@ -79,12 +79,12 @@ pub fn Timer.deadline_time(self, schedule: Schedule) -> u64? {
 // The claims about a check are written in these terms, whose arithmetic can't overflow.
 
 pub spec fn Timer.is_due(self, schedule: Schedule, now: u64) -> Bool {
-  @start is not none and @requests < schedule.tries and now >= @due_since(schedule)
+  @start is not none and @tries_used < schedule.tries and now >= @due_since(schedule)
 }
 
 // This only has a meaning for a timer that has a clock.
 pub spec fn Timer.due_since(self, schedule: Schedule) -> Int {
-  if @requests == 0 { (@start else 0) + schedule.wait } else { @last_request + schedule.interval }
+  if @tries_used == 0 { (@start else 0) + schedule.wait } else { @last_request + schedule.interval }
 }
 
 pub spec fn Timer.has_expired(self, schedule: Schedule, now: u64) -> Bool {
@@ -96,5 +96,5 @@ pub spec fn Timer.started(self, now: u64) -> Timer { Timer { ..self, start: @sta
 
 // This timer is what another becomes when its number is asked for.
 pub spec fn Timer.follows_request(self, before: Timer, now: u64) -> Bool {
-  @start == before.start and @requests == before.requests + 1 and @last_request == now
+  @start == before.start and @tries_used == before.tries_used + 1 and @last_request == now
 }

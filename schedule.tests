@@ -10,13 +10,13 @@ expect "{ZeroInterval {}}" == "the interval between requests must be at least 1"
 test "a request is due after the wait, and then an interval after the last, while tries are left" {
   expect Timer {}.request_time(usual()) is none
   expect Timer { start: 1000 }.request_time(usual()) == 1010
-  expect Timer { start: 1000, requests: 1, last_request: 1025 }.request_time(usual()) == 1055
-  expect Timer { start: 1000, requests: 2, last_request: 1055 }.request_time(usual()) is none
+  expect Timer { start: 1000, tries_used: 1, last_request: 1025 }.request_time(usual()) == 1055
+  expect Timer { start: 1000, tries_used: 2, last_request: 1055 }.request_time(usual()) is none
 }
 
 test "a deadline counts from the start, whatever has been asked" {
   expect Timer {}.deadline_time(usual()) is none
-  expect Timer { start: 1000, requests: 2, last_request: 1055 }.deadline_time(usual()) == 1100
+  expect Timer { start: 1000, tries_used: 2, last_request: 1055 }.deadline_time(usual()) == 1100
 
   patient = Schedule(wait: 10, interval: 30, tries: 2, deadline: none)
   expect Timer { start: 1000 }.deadline_time(patient) is none
@@ -26,8 +26,8 @@ test "the last time of all comes, and none after it" {
   top = u64.max_value()
   expect Timer { start: top - 10 }.request_time(usual()) == top
   expect Timer { start: top - 9 }.request_time(usual()) is none
-  expect Timer { start: 0, requests: 1, last_request: top - 30 }.request_time(usual()) == top
-  expect Timer { start: 0, requests: 1, last_request: top - 29 }.request_time(usual()) is none
+  expect Timer { start: 0, tries_used: 1, last_request: top - 30 }.request_time(usual()) == top
+  expect Timer { start: 0, tries_used: 1, last_request: top - 29 }.request_time(usual()) is none
   expect Timer { start: top - 100 }.deadline_time(usual()) == top
   expect Timer { start: top - 99 }.deadline_time(usual()) is none
 }

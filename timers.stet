@@ -17,19 +17,19 @@ pub type Timers {
   pub readonly by_number: Map<u64, Timer>,
 
   // Each of these has one alarm for each timer, at the same position as in `by_number`.
-  requests: Agenda,
+  request_agenda: Agenda,
   clocks: Agenda,
 }
   // No number is asked for more often than the schedule allows.
-  claim every _, timer in @by_number { timer.requests <= @schedule.tries }
+  claim every _, timer in @by_number { timer.tries_used <= @schedule.tries }
   claim every _, timer in @by_number {
     if timer.start is some(start) { start <= @last_check }
   }
 
-  claim @requests.counter == @counter and @clocks.counter == @counter
-  claim @requests.alarms.size == @by_number.size and @clocks.alarms.size == @by_number.size
+  claim @request_agenda.counter == @counter and @clocks.counter == @counter
+  claim @request_agenda.alarms.size == @by_number.size and @clocks.alarms.size == @by_number.size
   claim every at, entry in @by_number.entry_list() {
-    @requests.alarms[at] == request_alarm(entry.key, entry.value, @schedule)
+    @request_agenda.alarms[at] == request_alarm(entry.key, entry.value, @schedule)
       and @clocks.alarms[at] == clock_alarm(entry.key, entry.value, @schedule)
   }
 
@@ -46,14 +46,21 @@ fn clock_alarm(number: u64, timer: Timer, schedule: Schedule) -> Alarm? {
 
 pub fn Timers.new(counter: Counter, schedule: Schedule) -> Timers {
   empty = Agenda.new(counter)
-  Timers { counter, schedule, last_check: 0, by_number: Map(), requests: empty, clocks: empty }
+  Timers {
+    counter,
+    schedule,
+    last_check: 0,
+    by_number: Map(),
+    request_agenda: empty,
+    clocks: empty,
+  }
 }
 
 // Adds or replaces a number's timer, along with its alarms.
 fn Timers.put(edit self, number: u64, timer: Timer) {
   spec before = old self
 
-  proved require timer.requests <= @schedule.tries and (timer.start else 0) <= @last_check
+  proved require timer.tries_used <= @schedule.tries and (timer.start else 0) <= @last_check
 
   claim @keeps_settings(before) and @last_check == before.last_check
   claim every other: u64 {
@@ -62,7 +69,7 @@ fn Timers.put(edit self, number: u64, timer: Timer) {
 
   at = @by_number.position_or_insert(number, timer)
   @by_number.value_at(at) = timer
-  @requests.set(at, request_alarm(number, timer, @schedule))
+  @request_agenda.set(at, request_alarm(number, timer, @schedule))
   @clocks.set(at, clock_alarm(number, timer, @schedule))
 }
 
@@ -98,7 +105,7 @@ pub fn Timers.remove(edit self, span: Span) {
   for done in 0..span.size() {
     at = @by_number.position(span.first + done) else continue
     @by_number.swap_remove(span.first + done)
-    @requests.swap_remove(at)
+    @request_agenda.swap_remove(at)
     @clocks.swap_remove(at)
   }
 }
@@ -112,7 +119,7 @@ pub fn Timers.shrink_to_fit(edit self) {
   claim every number: u64 { @by_number.get(number) == before.by_number.get(number) }
 
   @by_number.shrink_to_fit()
-  @requests.shrink_to_fit()
+  @request_agenda.shrink_to_fit()
   @clocks.shrink_to_fit()
 }
 
@@ -202,7 +209,9 @@ pub fn Timers.ask(edit self, next: u64, budget: u64) -> List<Span> {
 
   // Asking for a number puts its next request in the future, so none comes up twice.
   var chosen = List<u64>()
-  while u64(chosen.size) < budget and @requests.first() is some(due) and due.time <= @last_check {
+  while u64(chosen.size) < budget
+      and @request_agenda.first() is some(due)
+      and due.time <= @last_check {
     decreases budget - chosen.size
     invariant @keeps_settings(before) and @last_check == before.last_check and @fit(next)
     invariant chosen.size <= budget and every number in chosen { before.is_due(number) }
@@ -218,7 +227,7 @@ pub fn Timers.ask(edit self, next: u64, budget: u64) -> List<Span> {
     }
 
     prove @is_due(due.number) and not chosen.has(due.number)
-    prove @requests.fits(next)
+    prove @request_agenda.fits(next)
     prove every number: u64 {
       if @is_due(number) and number != due.number { @goes_before(due.number, number, next) }
     } by {
@@ -226,7 +235,7 @@ pub fn Timers.ask(edit self, next: u64, budget: u64) -> List<Span> {
     }
 
     timer = @by_number[due.number]
-    @put(due.number, Timer { ..timer, requests: timer.requests + 1, last_request: @last_check })
+    @put(due.number, Timer { ..timer, tries_used: timer.tries_used + 1, last_request: @last_check })
     chosen.push(due.number)
   }
 
@@ -249,11 +258,11 @@ pub fn Timers.next_check(self) -> u64? {
     if now >= @last_check and @has_work(now) { result is some(time) and time <= now }
   }
 
-  earliest = earlier(@requests.first()?.time, @clocks.first()?.time)
+  earliest = earlier_time(@request_agenda.first()?.time, @clocks.first()?.time)
   max(try earliest, @last_check)
 }
 
-fn earlier(a: u64?, b: u64?) -> u64? {
+fn earlier_time(a: u64?, b: u64?) -> u64? {
   time = a else return b
   min(time, b else time)
 }
@@ -312,7 +321,7 @@ pub spec fn Timers.has_counted(self, before: Timers, asked: [u64]) -> Bool {
 // The type's claim goes by position, and this finds the same alarms by number.
 proof fn Timers.has_alarms(self, number: u64) {
   claim if @by_number.get(number) is some(timer) {
-    @requests.alarms.has(request_alarm(number, timer, @schedule))
+    @request_agenda.alarms.has(request_alarm(number, timer, @schedule))
       and @clocks.alarms.has(clock_alarm(number, timer, @schedule))
   }
 }
