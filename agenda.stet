@@ -94,7 +94,7 @@ pub fn Agenda.first(self) -> Alarm? {
   claim if result is not none { @alarms.has(result) }
   claim every at in 0..@alarms.size { is_no_later(result, @alarms[at]) }
   claim every next: u64 {
-    if @fits(next) {
+    if @is_in_one_window(next) {
       every at in 0..@alarms.size { @are_in_order(result, @alarms[at], next) }
     }
   }
@@ -106,7 +106,7 @@ pub fn Agenda.first(self) -> Alarm? {
   }
 
   prove every next: u64 {
-    if @fits(next) {
+    if @is_in_one_window(next) {
       every at in 0..@alarms.size { @are_in_order(@firsts[0], @alarms[at], next) }
     }
   } by {
@@ -193,13 +193,10 @@ fn first_of(a: Alarm?, b: Alarm?, counter: Counter) -> Alarm? {
 // The claims above are written in these terms.
 
 // Every alarm's number is in a window that starts at `next`.
-pub spec fn Agenda.fits(self, next: u64) -> Bool {
-  @counter.has(next) and every at in 0..@alarms.size { @is_in_window(@alarms[at], next) }
-}
-
-pub spec fn Agenda.is_in_window(self, alarm: Alarm?, next: u64) -> Bool {
-  set = alarm else return true
-  @counter.has(set.number) and 2 * (@counter.steps(next, set.number) + 1) < @counter.size()
+pub spec fn Agenda.is_in_one_window(self, next: u64) -> Bool {
+  @counter.has(next) and every at in 0..@alarms.size {
+    if @alarms[at] is some(alarm) { @counter.is_in_max_window(next, alarm.number) }
+  }
 }
 
 // One alarm rings no later than the other.
@@ -245,13 +242,15 @@ proof fn Agenda.root_is_earliest(self, at: Int) {
 }
 
 proof fn Agenda.root_is_first(self, at: Int, next: u64) {
-  require 0 <= at < @firsts.size, @fits(next)
+  require 0 <= at < @firsts.size, @is_in_one_window(next)
   decreases at
 
   claim @are_in_order(@firsts[0], @firsts[at], next)
     and @are_in_order(@firsts[0], @alarms[at], next)
 
-  prove every other in 0..@firsts.size { @is_in_window(@firsts[other], next) } by {
+  prove every other in 0..@firsts.size {
+    if @firsts[other] is some(alarm) { @counter.is_in_max_window(next, alarm.number) }
+  } by {
     @first_is_an_alarm(other)
   }
 

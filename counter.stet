@@ -59,3 +59,8 @@ pub spec fn Counter.number_after(self, number: Int, steps: Int) -> Int {
 pub spec fn Counter.steps(self, from: Int, to: Int) -> Int {
   if from <= to { to - from } else { to - from + @size() }
 }
+
+// This number is inside the largest window that could start at `next`.
+internal spec fn Counter.is_in_max_window(self, next: u64, number: u64) -> Bool {
+  @has(number) and @steps(next, number) < @max_window()
+}

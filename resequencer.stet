@@ -706,9 +706,7 @@ pub spec fn Resequencer.held(self, offset: Int) -> T? {
 
 pub spec fn Resequencer.number_at(self, offset: Int) -> Int { @counter.number_after(@next, offset) }
 
-pub spec fn Resequencer.offset_of(self, number: Int) -> Int {
-  if number >= @next { number - @next } else { number - @next + @counter.size() }
-}
+pub spec fn Resequencer.offset_of(self, number: Int) -> Int { @counter.steps(@next, number) }
 
 pub spec fn Resequencer.reason_to_refuse(self, number: Int) -> Refusal? {
   if number < @counter.lowest or number > @counter.highest { return :outside_counter }

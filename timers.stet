@@ -155,7 +155,7 @@ pub fn Timers.start_clocks(edit self, now: u64) {
 
 // How far `next` has to move to be just past the furthest number whose deadline has come.
 pub fn Timers.count_to_pass(self, next: u64) -> Int {
-  proved require @fit(next)
+  proved require @is_in_one_window(next)
 
   claim never panics
   claim every number: u64 {
@@ -187,7 +187,7 @@ pub fn Timers.ask(edit self, next: u64, budget: u64) -> List<Span> {
   spec before = old self
   spec asked = numbers_in(result)
 
-  proved require @fit(next)
+  proved require @is_in_one_window(next)
 
   claim never panics
   claim @keeps_settings(before) and @last_check == before.last_check
@@ -213,7 +213,9 @@ pub fn Timers.ask(edit self, next: u64, budget: u64) -> List<Span> {
       and @request_agenda.first() is some(due)
       and due.time <= @last_check {
     decreases budget - chosen.size
-    invariant @keeps_settings(before) and @last_check == before.last_check and @fit(next)
+    invariant @keeps_settings(before)
+      and @last_check == before.last_check
+      and @is_in_one_window(next)
     invariant chosen.size <= budget and every number in chosen { before.is_due(number) }
     invariant every j in 0..chosen.size {
       every i in 0..j { chosen[i] != chosen[j] }
@@ -227,7 +229,7 @@ pub fn Timers.ask(edit self, next: u64, budget: u64) -> List<Span> {
     }
 
     prove @is_due(due.number) and not chosen.has(due.number)
-    prove @request_agenda.fits(next)
+    prove @request_agenda.is_in_one_window(next)
     prove every number: u64 {
       if @is_due(number) and number != due.number { @goes_before(due.number, number, next) }
     } by {
@@ -274,10 +276,8 @@ pub spec fn Timers.keeps_settings(self, before: Timers) -> Bool {
 }
 
 // Every timer's number is in a window that starts at `next`.
-pub spec fn Timers.fit(self, next: u64) -> Bool {
-  @counter.has(next) and every number, _ in @by_number {
-    @counter.has(number) and @counter.steps(next, number) < min(1 << 56, @counter.max_window())
-  }
+pub spec fn Timers.is_in_one_window(self, next: u64) -> Bool {
+  @counter.has(next) and every number, _ in @by_number { @counter.is_in_max_window(next, number) }
 }
 
 pub spec fn Timers.is_due(self, number: u64) -> Bool {
