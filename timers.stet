@@ -1,8 +1,8 @@
 // A scheduled buffer's timers, one for each number that's missing.
 //
 // They're kept apart from the buffer's slots, so that they take no time or memory for the items
-// that are held. Two agendas say which of them need attention, so that no call has to look at
-// the others.
+// that are held. One agenda says whose request is due and another whose deadline has come, so that
+// no call has to look at the others. A new timer is in neither until a check starts its clock.
 import ./agenda { Agenda, Alarm }
 import ./counter { Counter }
 import ./schedule { Schedule, Timer }
@@ -14,11 +14,13 @@ pub type Timers {
 
   // The time of the last check, or 0 before any.
   pub readonly last_check: u64,
+
+  // The timers whose clocks have started come first. The rest are waiting for the next check.
   pub readonly by_number: Map<u64, Timer>,
 
-  // Each of these has one alarm for each timer, at the same position as in `by_number`.
+  // Each of these has one alarm for each started timer, at the same position as in `by_number`.
   request_agenda: Agenda,
-  clocks: Agenda,
+  deadline_agenda: Agenda,
 }
   // No number is asked for more often than the schedule allows.
   claim every _, timer in @by_number { timer.tries_used <= @schedule.tries }
@@ -26,11 +28,16 @@ pub type Timers {
     if timer.start is some(start) { start <= @last_check }
   }
 
-  claim @request_agenda.counter == @counter and @clocks.counter == @counter
-  claim @request_agenda.alarms.size == @by_number.size and @clocks.alarms.size == @by_number.size
+  claim @request_agenda.counter == @counter and @deadline_agenda.counter == @counter
+  claim @request_agenda.alarms.size == @deadline_agenda.alarms.size <= @by_number.size
   claim every at, entry in @by_number.entry_list() {
-    @request_agenda.alarms[at] == request_alarm(entry.key, entry.value, @schedule)
-      and @clocks.alarms[at] == clock_alarm(entry.key, entry.value, @schedule)
+    if at < @deadline_agenda.alarms.size {
+      entry.value.start is not none
+        and @request_agenda.alarms[at] == request_alarm(entry.key, entry.value, @schedule)
+        and @deadline_agenda.alarms[at] == deadline_alarm(entry.key, entry.value, @schedule)
+    } else {
+      entry.value.start is none
+    }
   }
 
 // When a number is next due to be asked for.
@@ -38,39 +45,44 @@ fn request_alarm(number: u64, timer: Timer, schedule: Schedule) -> Alarm? {
   Alarm { time: try timer.request_time(schedule), number }
 }
 
-// When a number's clock needs attention: at once if it hasn't started, and then at its deadline.
-fn clock_alarm(number: u64, timer: Timer, schedule: Schedule) -> Alarm? {
-  if timer.start is none { return Alarm { time: 0, number } }
+// When a number is given up on. That can be at time 0, as with a deadline of 0 and a check at 0.
+fn deadline_alarm(number: u64, timer: Timer, schedule: Schedule) -> Alarm? {
   Alarm { time: try timer.deadline_time(schedule), number }
 }
 
 pub fn Timers.new(counter: Counter, schedule: Schedule) -> Timers {
-  empty = Agenda.new(counter)
   Timers {
     counter,
     schedule,
     last_check: 0,
     by_number: Map(),
-    request_agenda: empty,
-    clocks: empty,
+    request_agenda: Agenda.new(counter),
+    deadline_agenda: Agenda.new(counter),
   }
 }
 
-// Adds or replaces a number's timer, along with its alarms.
-fn Timers.put(edit self, number: u64, timer: Timer) {
+fn Timers.started_count(self) -> Size { @deadline_agenda.alarms.size }
+
+// Replaces the timer at a position with one that has started, and sets its alarms.
+fn Timers.set(edit self, at: Size, timer: Timer) {
   spec before = old self
 
-  proved require timer.tries_used <= @schedule.tries and (timer.start else 0) <= @last_check
+  proved require at <= @started_count() and at < @by_number.size
+  proved require timer.tries_used <= @schedule.tries
+  proved require timer.start is some(start) and start <= @last_check
 
   claim @keeps_settings(before) and @last_check == before.last_check
+  claim @started_count() == max(before.started_count(), at + 1)
+  claim @by_number.keys() == before.by_number.keys()
   claim every other: u64 {
-    @by_number.get(other) == if other == number { timer } else { before.by_number.get(other) }
+    @by_number.get(other)
+      == if other == before.by_number.key_at(at) { timer } else { before.by_number.get(other) }
   }
 
-  at = @by_number.position_or_insert(number, timer)
+  number = @by_number.key_at(at)
   @by_number.value_at(at) = timer
   @request_agenda.set(at, request_alarm(number, timer, @schedule))
-  @clocks.set(at, clock_alarm(number, timer, @schedule))
+  @deadline_agenda.set(at, deadline_alarm(number, timer, @schedule))
 }
 
 // Adds a timer with no clock yet for each number that's `start..stop` ahead of `next`.
@@ -78,6 +90,7 @@ pub fn Timers.add(edit self, next: u64, start: Size, stop: Size) {
   spec before = old self
 
   proved require @counter.has(next) and start <= stop <= @counter.max_window()
+  proved require every number, _ in @by_number { @counter.steps(next, number) < start }
 
   claim never panics
   claim @keeps_settings(before) and @last_check == before.last_check
@@ -89,9 +102,10 @@ pub fn Timers.add(edit self, next: u64, start: Size, stop: Size) {
     }
   }
 
-  for offset in start..stop { @put(@counter.after(next, u64(offset)), Timer {}) }
+  for offset in start..stop { @by_number[@counter.after(next, u64(offset))] = Timer {} }
 }
 
+// Ends the timers of these numbers.
 pub fn Timers.remove(edit self, span: Span) {
   spec before = old self
 
@@ -104,10 +118,26 @@ pub fn Timers.remove(edit self, span: Span) {
 
   for done in 0..span.size() {
     at = @by_number.position(span.first + done) else continue
+    if at < @started_count() {
+      // The agendas fill the hole with the last started timer's alarms, and the map fills it with
+      // its last entry. Those have to be the same timer.
+      move_to_end(edit @by_number, @started_count() - 1)
+      @request_agenda.swap_remove(at)
+      @deadline_agenda.swap_remove(at)
+    }
+
     @by_number.swap_remove(span.first + done)
-    @request_agenda.swap_remove(at)
-    @clocks.swap_remove(at)
   }
+}
+
+// Swaps the entry at a position with the last one.
+fn move_to_end(edit by_number: Map<u64, Timer>, at: Size) {
+  proved require at < by_number.size
+
+  if at == by_number.size - 1 { return }
+  number = by_number.key_at(at)
+  timer = by_number.swap_remove(number) else never
+  by_number[number] = timer
 }
 
 // Frees the storage that's left over from timers that have ended.
@@ -120,7 +150,7 @@ pub fn Timers.shrink_to_fit(edit self) {
 
   @by_number.shrink_to_fit()
   @request_agenda.shrink_to_fit()
-  @clocks.shrink_to_fit()
+  @deadline_agenda.shrink_to_fit()
 }
 
 // Begins a check. Each timer that has no clock gets one.
@@ -135,21 +165,8 @@ pub fn Timers.start_clocks(edit self, now: u64) {
   claim every number, timer in before.by_number { @by_number.get(number) == timer.started(now) }
 
   @last_check = now
-  rung = @clocks.rung_by(0)
-  prove every number, timer in @by_number { timer.start is not none or rung.has(number) }
-
-  for done, number in rung {
-    invariant every other: u64 {
-      @by_number.get(other)
-        == if rung[..done].has(other) and before.by_number.get(other) is some(was) {
-          was.started(now)
-        } else {
-          before.by_number.get(other)
-        }
-    }
-
-    timer = @by_number[number]
-    if timer.start is none { @put(number, Timer { ..timer, start: now }) }
+  for at in @started_count()..@by_number.size {
+    @set(at, Timer { ..@by_number.value_at(at), start: now })
   }
 }
 
@@ -167,17 +184,12 @@ pub fn Timers.count_to_pass(self, next: u64) -> Int {
   }
 
   var count = 0
-  rung = @clocks.rung_by(@last_check)
+  rung = @deadline_agenda.rung_by(@last_check)
   prove every number: u64 {
     if @has_expired(number) { rung.has(number) }
   }
 
-  for number in rung {
-    if @by_number[number].start is not none {
-      count = max(count, Int(@counter.distance(next, number)) + 1)
-    }
-  }
-
+  for number in rung { count = max(count, Int(@counter.distance(next, number)) + 1) }
   count
 }
 
@@ -236,8 +248,9 @@ pub fn Timers.ask(edit self, next: u64, budget: u64) -> List<Span> {
       @has_alarms(number)
     }
 
-    timer = @by_number[due.number]
-    @put(due.number, Timer { ..timer, tries_used: timer.tries_used + 1, last_request: @last_check })
+    at = @by_number.position(due.number) else never
+    timer = @by_number.value_at(at)
+    @set(at, Timer { ..timer, tries_used: timer.tries_used + 1, last_request: @last_check })
     chosen.push(due.number)
   }
 
@@ -249,7 +262,11 @@ pub fn Timers.ask(edit self, next: u64, budget: u64) -> List<Span> {
 
   var offsets = chosen.map(number => @counter.distance(next, number))
   offsets.sort()
-  spans_of(offsets.map(offset => @counter.after(next, offset)))
+  in_order = offsets.map(offset => @counter.after(next, offset))
+
+  // This step makes the proof about the numbers that were left out quicker.
+  prove every number: u64 { in_order.has(number) == chosen.has(number) }
+  spans_of(in_order)
 }
 
 // The earliest time at which a check would have anything to do, but not before the last one.
@@ -260,7 +277,8 @@ pub fn Timers.next_check(self) -> u64? {
     if now >= @last_check and @has_work(now) { result is some(time) and time <= now }
   }
 
-  earliest = earlier_time(@request_agenda.first()?.time, @clocks.first()?.time)
+  if @started_count() < @by_number.size { return @last_check }
+  earliest = earlier_time(@request_agenda.first()?.time, @deadline_agenda.first()?.time)
   max(try earliest, @last_check)
 }
 
@@ -320,8 +338,8 @@ pub spec fn Timers.has_counted(self, before: Timers, asked: [u64]) -> Bool {
 
 // The type's claim goes by position, and this finds the same alarms by number.
 proof fn Timers.has_alarms(self, number: u64) {
-  claim if @by_number.get(number) is some(timer) {
+  claim if @by_number.get(number) is some(timer) and timer.start is not none {
     @request_agenda.alarms.has(request_alarm(number, timer, @schedule))
-      and @clocks.alarms.has(clock_alarm(number, timer, @schedule))
+      and @deadline_agenda.alarms.has(deadline_alarm(number, timer, @schedule))
   }
 }

@@ -57,7 +57,17 @@ test "a number that arrives has no deadline" {
 
 test "a deadline of 0 gives up in the check that first sees a gap" {
   var buffer = holding([1], schedule: Schedule(wait: 0, interval: 30, tries: 2, deadline: 0))
-  expect check(edit buffer, 7) == "skipped 0"
+  expect check(edit buffer, each(0, 7)) == "skipped 0"
+}
+
+test "a number that arrives while a new gap has no clock leaves the other timers alone" {
+  arrived = each(0..3)
+  var buffer = holding([3])
+  expect check(edit buffer, 0) == ""
+  for number in [u64(6), u64(arrived)] { buffer.insert(number, number) }
+  expect buffer.next_check() == 0
+  expect check(edit buffer, 10) == ["ask [1-2]", "ask [0, 2]", "ask [0-1]"][arrived]
+  expect buffer.next_check() == 20 and check(edit buffer, 20) == "ask [4-5]"
 }
 
 test "a time before the last check's is refused, and starts no clock" {
