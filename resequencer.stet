@@ -4,8 +4,14 @@
 //     buffer.insert(0, "world")
 //     buffer.insert(65_535, "hello")
 //     while buffer.pop() is some((number, word)) { Console.print("{number} {word}") }
+//
+// This file has the public types and the buffer's state, and then its calls by subject: setting up,
+// items in and out, listing the gaps, giving up, and checks on a schedule. Each call's claims come
+// before its code, and terms.stet defines the terms that they use.
 
 pub module
+
+part terms
 
 // Each public function claims that it never panics. Don't replace those with `must not panic`: a
 // user's release checks that line again for their own item type, without our claims, and fails.
@@ -15,6 +21,8 @@ import ./counter as counting
 import ./schedule as scheduling { Timer }
 import ./span as spanning { numbers_in }
 import ./timers { Timers }
+
+// ## Public types
 
 // The numbers that a sender uses, such as `Counter.of_bits(16)` or
 // `Counter { lowest: 1, highest: 255 }`.
@@ -100,6 +108,8 @@ CheckError is Shown {
   }
 }
 
+// ## The buffer's state
+
 pub type Resequencer<T> {
   pub readonly counter: Counter,
 
@@ -145,6 +155,8 @@ pub type Resequencer<T> {
   }
 
   claim every pub method except [check] { @keeps_timers(old self) }
+
+// ## Setting up
 
 // Makes an empty buffer that expects `first`. It takes no memory until items arrive.
 pub fn Resequencer.new(first: u64, counter: Counter, window: Size) -> Resequencer<T>
@@ -241,6 +253,8 @@ fn validate_window(counter: Counter, window: Size) fails SetupError {
   if window > counter.max_window() { fail :window_too_large }
 }
 
+// ## Items in and out
+
 // Why an item with this number would be refused now, or none if it would be accepted. Ask before
 // you give up an item that you can't copy, or start work whose result wouldn't fit. The answer
 // reserves nothing, so a smaller window can still leave the item out.
@@ -330,6 +344,8 @@ pub fn Resequencer.pop(edit self) -> (u64, T)? {
   (number, item)
 }
 
+// ## Listing the gaps
+
 // Lists the numbers that haven't arrived although a later one has, in sequence order.
 pub fn Resequencer.missing(self) -> List<Span> {
   claim never panics
@@ -381,6 +397,31 @@ pub fn Resequencer.missing(self) -> List<Span> {
 
   spans
 }
+
+// The run of missing numbers that starts at an offset. It stops at an item, at the wrap or at
+// `end`.
+fn Resequencer.gap_at(self, offset: Size, end: Size) -> Span {
+  spec stop = offset + result.last - result.first + 1
+
+  proved require offset < end <= @slots.size and @held(offset) is none
+
+  claim result.first == @number_at(offset) and @is_gap(result, end)
+  claim stop == end or not @is_inside_span(stop)
+
+  first = @counter.after(@next, u64(offset))
+  var last = first, at = offset + 1
+  while at < end and last < @counter.highest and @slots[at] is none {
+    invariant last - first == at - offset - 1 and last <= @counter.highest and offset < at <= end
+    invariant every i in offset..at { @held(i) is none }
+
+    last += 1
+    at += 1
+  }
+
+  Span { first, last }
+}
+
+// ## Giving up
 
 // Gives up on the first gap, so that the item behind it is next. Any items ahead of the gap that
 // haven't been popped yet are released first. If there's no gap, it does nothing.
@@ -500,6 +541,71 @@ pub fn Resequencer.restart(edit self, first: u64) -> List<Event<T>> fails SetupE
   events
 }
 
+// Moves past `count` numbers, releasing the items that are held and skipping the rest.
+fn Resequencer.advance(edit self, count: Int) -> List<Event<T>> {
+  spec before = old self
+
+  proved require 0 <= count <= @counter.max_window()
+
+  claim before.is_account(result, count) and @has_passed(before, count)
+  claim @keeps_timers(before)
+
+  var events = List<Event<T>>(), done = 0
+  while done < count {
+    invariant 0 <= done <= count and @has_passed(before, done)
+    invariant before.is_account(events, done) and @keeps_timers(before)
+    invariant done == count or not before.is_inside_span(done)
+
+    if @pop() is some((number, item)) {
+      events.push(:released(number, item))
+      done += 1
+    } else {
+      span = @skip(count - done)
+      events.push(:skipped(span))
+      done += Int(span.size())
+    }
+  }
+
+  events
+}
+
+// Moves past a run of missing numbers. It stops at an item, at the wrap or after `limit` numbers.
+fn Resequencer.skip(edit self, limit: Int) -> Span {
+  spec before = old self
+  spec count = result.last - result.first + 1
+
+  proved require 1 <= limit <= @counter.max_window() and @held(0) is none
+
+  claim result.first == before.next and before.is_gap(result, limit)
+  claim @has_passed(before, count) and @keeps_timers(before)
+  claim count == limit or not before.is_inside_span(count)
+
+  // With nothing held there are no slots to look at, so a jump of any length takes one step.
+  span = if @slots.is_empty() {
+    Span { first: @next, last: @next + min(u64(limit - 1), @counter.highest - @next) }
+  } else {
+    @gap_at(0, min(limit, @slots.size))
+  }
+
+  if not @slots.is_empty() {
+    for done in 0..Int(span.size()) {
+      invariant @slots.size == before.slots.size - done
+      invariant every at in 0..@slots.size { identical(@slots[at], before.slots[done + at]) }
+      invariant @size == @slots.count(slot => slot is not none)
+
+      prove before.held(done) is none and @slots[0] is none
+      _ = @slots.pop_front()
+    }
+
+    if edit @timers is some(timers) { timers.remove(span) }
+  }
+
+  @next = @counter.after(@next, span.size())
+  span
+}
+
+// ## Checks on a schedule
+
 // Starts a clock for each missing number that has none, gives up on those whose deadline has come,
 // and asks for up to `budget` of those that are due. Call it after each arrival and on a timer. A
 // failure changes nothing.
@@ -609,272 +715,4 @@ pub fn Resequencer.next_check(self) -> u64? {
 
   timers = try @timers
   timers.next_check()
-}
-
-// Moves past `count` numbers, releasing the items that are held and skipping the rest.
-fn Resequencer.advance(edit self, count: Int) -> List<Event<T>> {
-  spec before = old self
-
-  proved require 0 <= count <= @counter.max_window()
-
-  claim before.is_account(result, count) and @has_passed(before, count)
-  claim @keeps_timers(before)
-
-  var events = List<Event<T>>(), done = 0
-  while done < count {
-    invariant 0 <= done <= count and @has_passed(before, done)
-    invariant before.is_account(events, done) and @keeps_timers(before)
-    invariant done == count or not before.is_inside_span(done)
-
-    if @pop() is some((number, item)) {
-      events.push(:released(number, item))
-      done += 1
-    } else {
-      span = @skip(count - done)
-      events.push(:skipped(span))
-      done += Int(span.size())
-    }
-  }
-
-  events
-}
-
-// Moves past a run of missing numbers. It stops at an item, at the wrap or after `limit` numbers.
-fn Resequencer.skip(edit self, limit: Int) -> Span {
-  spec before = old self
-  spec count = result.last - result.first + 1
-
-  proved require 1 <= limit <= @counter.max_window() and @held(0) is none
-
-  claim result.first == before.next and before.is_gap(result, limit)
-  claim @has_passed(before, count) and @keeps_timers(before)
-  claim count == limit or not before.is_inside_span(count)
-
-  // With nothing held there are no slots to look at, so a jump of any length takes one step.
-  span = if @slots.is_empty() {
-    Span { first: @next, last: @next + min(u64(limit - 1), @counter.highest - @next) }
-  } else {
-    @gap_at(0, min(limit, @slots.size))
-  }
-
-  if not @slots.is_empty() {
-    for done in 0..Int(span.size()) {
-      invariant @slots.size == before.slots.size - done
-      invariant every at in 0..@slots.size { identical(@slots[at], before.slots[done + at]) }
-      invariant @size == @slots.count(slot => slot is not none)
-
-      prove before.held(done) is none and @slots[0] is none
-      _ = @slots.pop_front()
-    }
-
-    if edit @timers is some(timers) { timers.remove(span) }
-  }
-
-  @next = @counter.after(@next, span.size())
-  span
-}
-
-// The run of missing numbers that starts at an offset. It stops at an item, at the wrap or at
-// `end`.
-fn Resequencer.gap_at(self, offset: Size, end: Size) -> Span {
-  spec stop = offset + result.last - result.first + 1
-
-  proved require offset < end <= @slots.size and @held(offset) is none
-
-  claim result.first == @number_at(offset) and @is_gap(result, end)
-  claim stop == end or not @is_inside_span(stop)
-
-  first = @counter.after(@next, u64(offset))
-  var last = first, at = offset + 1
-  while at < end and last < @counter.highest and @slots[at] is none {
-    invariant last - first == at - offset - 1 and last <= @counter.highest and offset < at <= end
-    invariant every i in offset..at { @held(i) is none }
-
-    last += 1
-    at += 1
-  }
-
-  Span { first, last }
-}
-
-// The claims above are written in these terms. An offset is a distance ahead of `next`.
-
-// The item that is held at an offset, if there is one.
-pub spec fn Resequencer.held(self, offset: Int) -> T? {
-  if 0 <= offset < @slots.size { @slots[offset] } else { none }
-}
-
-pub spec fn Resequencer.number_at(self, offset: Int) -> Int { @counter.number_after(@next, offset) }
-
-pub spec fn Resequencer.offset_of(self, number: Int) -> Int { @counter.steps(@next, number) }
-
-pub spec fn Resequencer.reason_to_refuse(self, number: Int) -> Refusal? {
-  if number < @counter.lowest or number > @counter.highest { return :outside_counter }
-  offset = @offset_of(number)
-  if offset < @window {
-    return if @held(offset) is none { none } else { :duplicate }
-  }
-
-  if 2 * offset < @counter.size() { :beyond_window } else { :late }
-}
-
-// No item is held beyond a window of this size.
-pub spec fn Resequencer.fits_in(self, window: Int) -> Bool {
-  every offset: Int {
-    if offset >= window { @held(offset) is none }
-  }
-}
-
-// It takes 1 to `delay` steps to count from this number to `next`.
-pub spec fn Resequencer.is_behind(self, number: Int, delay: Int) -> Bool {
-  @counter.lowest <= number <= @counter.highest
-    and any steps in 1..=delay { @counter.number_after(number, steps) == @next }
-}
-
-// A span's numbers come before the offset `end`, and no item is held for any of them.
-pub spec fn Resequencer.is_gap(self, span: Span, end: Int) -> Bool {
-  start = @offset_of(span.first)
-  stop = start + span.last - span.first + 1
-  @counter.has(span.first)
-    and @counter.has(span.last)
-    and stop <= end
-    and every offset in start..stop { @held(offset) is none }
-}
-
-// This number and the one before it are both missing, with no wrap between them. So they belong in
-// the same span.
-pub spec fn Resequencer.is_inside_span(self, offset: Int) -> Bool {
-  offset > 0
-    and @held(offset - 1) is none
-    and @held(offset) is none
-    and @number_at(offset) != @counter.lowest
-}
-
-// An item is held at this offset, and the number before it is missing.
-pub spec fn Resequencer.is_end_of_gap(self, offset: Int) -> Bool {
-  offset > 0 and @held(offset - 1) is none and @held(offset) is not none
-}
-
-pub spec fn Event.size(self) -> Int {
-  match self {
-    :released(_, _) => 1
-    :skipped(span) => span.last - span.first + 1
-  }
-}
-
-pub spec fn numbers_covered<T>(events: [Event<T>]) -> Int { events.sum(event => event.size()) }
-
-// The events name each of the next `count` numbers once, in order. A number is released, with its
-// own item, if one is held for it. Otherwise it's skipped, and a gap is split nowhere but at
-// the wrap.
-pub spec fn Resequencer.is_account(self, events: [Event<T>], count: Int) -> Bool {
-  claim if result { count == numbers_covered(events) }
-
-  last = events.last() else return count == 0
-  start = count - last.size()
-  @is_account(events[..events.size - 1], start) and match last {
-    :released(number, item) => number == @number_at(start) and identical(some(item), @held(start))
-    :skipped(span) =>
-      span.first == @number_at(start) and @is_gap(span, count) and not @is_inside_span(start)
-  }
-}
-
-// The buffer has these settings, and holds nothing.
-pub spec fn Resequencer.is_fresh(self, first: u64, counter: Counter, window: Int) -> Bool {
-  @next == first
-    and @counter == counter
-    and @window == window
-    and @size == 0
-    and every offset: Int { @held(offset) is none }
-}
-
-// The buffer has the same settings as before, and expects the number that is `count` further on.
-pub spec fn Resequencer.has_moved(self, before: Resequencer<T>, count: Int) -> Bool {
-  @counter == before.counter and @window == before.window and @next == before.number_at(count)
-}
-
-// The buffer has moved past `count` numbers, and holds exactly the items that came after them.
-pub spec fn Resequencer.has_passed(self, before: Resequencer<T>, count: Int) -> Bool {
-  @has_moved(before, count) and every offset: Int {
-    if offset >= 0 { identical(@held(offset), before.held(count + offset)) }
-  }
-}
-
-// This number is in the list of gaps.
-pub spec fn Resequencer.is_missing(self, number: u64) -> Bool {
-  @counter.has(number) and @offset_of(number) < @slots.size and @held(@offset_of(number)) is none
-}
-
-pub spec fn Resequencer.schedule(self) -> Schedule? { @timers?.schedule }
-
-// The time of the last check, or 0 before any.
-pub spec fn Resequencer.time(self) -> u64 { @timers?.last_check else 0 }
-
-spec fn Resequencer.timer(self, number: u64) -> Timer? {
-  timers = try @timers
-  timers.by_number.get(number)
-}
-
-// What a check at this time finds of a number, once it has started the clocks.
-pub spec fn Resequencer.is_due(self, number: u64, now: u64) -> Bool {
-  @schedule() is some(schedule)
-    and @timer(number) is some(timer)
-    and timer.started(now).is_due(schedule, now)
-}
-
-pub spec fn Resequencer.due_since(self, number: u64, now: u64) -> Int {
-  schedule = @schedule() else return now
-  (@timer(number) else Timer {}).started(now).due_since(schedule)
-}
-
-// This number was already due when the other was last asked for, and hasn't been asked for since.
-pub spec fn Resequencer.was_passed_over(self, number: u64, other: u64) -> Bool {
-  @schedule() is some(schedule)
-    and @timer(number) is some(timer)
-    and @timer(other) is some(served)
-    and served.tries_used > 0
-    and timer.is_due(schedule, served.last_request)
-}
-
-pub spec fn Resequencer.has_expired(self, number: u64, now: u64) -> Bool {
-  @schedule() is some(schedule)
-    and @timer(number) is some(timer)
-    and timer.started(now).has_expired(schedule, now)
-}
-
-// A check at this time would start a clock, find a number due or give up on one.
-pub spec fn Resequencer.has_work(self, now: u64) -> Bool {
-  @timers is some(timers) and timers.has_work(now)
-}
-
-// The schedule and the time are as before. So is the timer of each number that's still missing, and
-// one that wasn't missing before starts afresh.
-pub spec fn Resequencer.keeps_timers(self, before: Resequencer<T>) -> Bool {
-  @schedule() == before.schedule() and @time() == before.time() and every number: u64 {
-    if @timer(number) is some(timer) { timer == (before.timer(number) else Timer {}) }
-  }
-}
-
-// How many slots are empty, from an offset on.
-spec fn Resequencer.missing_from(self, offset: Int) -> Int {
-  @slots.map(slot => slot is none)[offset..].count(is_empty => is_empty)
-}
-
-// A gap adds its length to that count.
-proof fn Resequencer.count_gap(self, start: Int, stop: Int) {
-  require 0 <= start <= stop <= @slots.size, every offset in start..stop { @held(offset) is none }
-  decreases stop - start
-
-  claim @missing_from(start) == stop - start + @missing_from(stop)
-
-  if start < stop { @count_gap(start + 1, stop) }
-}
-
-// However long the stream, there are never more timers than the window has numbers.
-pub proof fn Resequencer.timers_fit_window(self) {
-  claim if @timers is some(timers) { timers.by_number.size <= @window }
-
-  if @timers is some(timers) {
-    pigeonhole_in_range(timers.by_number.keys(), number => @offset_of(number), 0, @window)
-  }
 }
