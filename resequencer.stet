@@ -621,84 +621,34 @@ pub fn Resequencer.check(edit self, now: u64, budget: u64) -> Checked<T> fails C
     (reason == :no_schedule) == (before.schedule() is none) and identical(self, before)
   }
 
-  claim if succeeds { @schedule() == before.schedule() and @time() == now }
-
   // It skips exactly the numbers whose deadline has come, stops just past them, and loses no item.
   claim if succeeds {
-    before.is_account(result.events, count) and @has_passed(before, count)
+    before.is_just_past_expired(count, now)
+      and before.is_account(result.events, count)
+      and @has_passed(before, count)
   }
 
+  // It asks for the numbers that have been due longest, in order and in as few spans as it can.
   claim if succeeds {
-    every number: u64 {
-      if before.is_missing(number) {
-        (before.offset_of(number) < count) == before.has_expired(number, now)
-      }
-    }
+    @are_still_due(before, asked, now)
+      and @spends_budget_fairly(before, asked, now, budget)
+      and @are_in_sequence(asked)
+      and are_joined(result.requests)
   }
 
-  claim if succeeds {
-    count == 0 or (count <= before.slots.size and before.held(count - 1) is none)
-  }
+  // While one number is waiting, no other gets a second request ahead of it.
+  claim if succeeds { @starves_none(before, asked) }
 
-  // It asks only for numbers that are still missing and are due, once each and in order.
-  claim if succeeds {
-    every number in asked { @is_missing(number) and before.is_due(number, now) }
-  }
-
-  claim if succeeds {
-    every j in 0..asked.size {
-      every i in 0..j { @offset_of(asked[i]) < @offset_of(asked[j]) }
-    }
-  }
-
-  // It leaves one out only if the whole budget went to numbers that have been due longer, or as
-  // long and come earlier.
-  claim if succeeds { asked.size <= budget }
-  claim if succeeds {
-    every number: u64 {
-      if @is_missing(number) and before.is_due(number, now) and not asked.has(number) {
-        asked.size == budget and every other in asked {
-          (before.due_since(other, now), @offset_of(other))
-            < (before.due_since(number, now), @offset_of(number))
-        }
-      }
-    }
-  }
-
-  // No number starves. While one is waiting, no other gets a second request ahead of it.
-  claim if succeeds {
-    every other in asked {
-      every number: u64 {
-        if @is_missing(number) and before.was_passed_over(number, other) { asked.has(number) }
-      }
-    }
-  }
-
-  // Requests that could be one span are never two.
-  claim if succeeds {
-    every i in 1..result.requests.size {
-      result.requests[i - 1].last + 1 != result.requests[i].first
-    }
-  }
-
-  // Every timer has a clock afterward, and a try is used for just the numbers that were asked for.
-  claim if succeeds {
-    every number: u64 {
-      if @timer(number) is some(timer) {
-        before.timer(number) is some(was)
-          and if asked.has(number) {
-            timer.follows_request(was.started(now), now)
-          } else {
-            timer == was.started(now)
-          }
-      }
-    }
-  }
+  // Every timer has a clock afterward, and only a request uses a try.
+  claim if succeeds { @has_recorded_check(before, asked, now) }
 
   edit timers = @timers else fail :no_schedule
   if now < timers.last_check { fail :time_went_back }
   timers.start_clocks(now)
   events = @advance(timers.count_to_pass(@next))
+
+  // `advance` edits the whole buffer, and ends the timers that it passes. So `timers` can't be
+  // borrowed across that call, and we open them again.
   edit remaining = @timers else never
   Checked { events, requests: remaining.ask(@next, budget) }
 }

@@ -168,6 +168,83 @@ pub spec fn Resequencer.has_work(self, now: u64) -> Bool {
   @timers is some(timers) and timers.has_work(now)
 }
 
+// ## What a check does
+//
+// Where these take `before`, that's the buffer before the check, and `self` is the buffer after it.
+
+// The first `count` numbers include each missing one whose deadline has come, and no other that's
+// missing. If there are any, the last of them is missing.
+spec fn Resequencer.is_just_past_expired(self, count: Int, now: u64) -> Bool {
+  (count == 0 or (count <= @slots.size and @held(count - 1) is none)) and every number: u64 {
+    if @is_missing(number) { (@offset_of(number) < count) == @has_expired(number, now) }
+  }
+}
+
+// Each of these numbers was due, and is still missing.
+spec fn Resequencer.are_still_due(self, before: Resequencer<T>, asked: [u64], now: u64) -> Bool {
+  every number in asked { @is_missing(number) and before.is_due(number, now) }
+}
+
+// The requests keep to the budget. A number that's due is left out only if the whole budget went to
+// numbers that have been due longer, or as long and come earlier.
+spec fn Resequencer.spends_budget_fairly(
+  self,
+  before: Resequencer<T>,
+  asked: [u64],
+  now: u64,
+  budget: u64,
+) -> Bool {
+  asked.size <= budget and every number: u64 {
+    if @is_missing(number) and before.is_due(number, now) and not asked.has(number) {
+      asked.size == budget and every other in asked {
+        (before.due_since(other, now), @offset_of(other))
+          < (before.due_since(number, now), @offset_of(number))
+      }
+    }
+  }
+}
+
+// These numbers are in sequence order, with no repeats.
+spec fn Resequencer.are_in_sequence(self, numbers: [u64]) -> Bool {
+  every j in 0..numbers.size {
+    every i in 0..j { @offset_of(numbers[i]) < @offset_of(numbers[j]) }
+  }
+}
+
+// No two neighbors could be one span.
+spec fn are_joined(spans: [Span]) -> Bool {
+  every i in 1..spans.size { spans[i - 1].last + 1 != spans[i].first }
+}
+
+// A number is only asked for again along with each missing one that was passed over for it.
+spec fn Resequencer.starves_none(self, before: Resequencer<T>, asked: [u64]) -> Bool {
+  every other in asked {
+    every number: u64 {
+      if @is_missing(number) and before.was_passed_over(number, other) { asked.has(number) }
+    }
+  }
+}
+
+// The schedule is as before, and the time is `now`. Every timer has a clock, and just the numbers
+// that were asked for have used a try.
+spec fn Resequencer.has_recorded_check(
+  self,
+  before: Resequencer<T>,
+  asked: [u64],
+  now: u64,
+) -> Bool {
+  @schedule() == before.schedule() and @time() == now and every number: u64 {
+    if @timer(number) is some(timer) {
+      before.timer(number) is some(was)
+        and if asked.has(number) {
+          timer.follows_request(was.started(now), now)
+        } else {
+          timer == was.started(now)
+        }
+    }
+  }
+}
+
 // ## Lemmas
 
 // How many slots are empty, from an offset on.
