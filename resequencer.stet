@@ -309,6 +309,8 @@ pub fn Resequencer.insert(edit self, number: u64, take item: T) fails Refusal {
     @peak_slots = max(@peak_slots, @slots.size)
   }
 
+  @size += 1
+
   // These steps make the proof that each missing number has a timer several times quicker.
   prove @slots.size == max(before.slots.size, offset + 1) and offset == @offset_of(number)
   prove every at: Int {
@@ -319,8 +321,6 @@ pub fn Resequencer.insert(edit self, number: u64, take item: T) fails Refusal {
     is_new_gap = @counter.has(other) and before.slots.size <= @offset_of(other) < offset
     @is_missing(other) == (is_new_gap or (other != number and before.is_missing(other)))
   }
-
-  @size += 1
 }
 
 // Releases the next item with its number, or returns none if it hasn't arrived.
@@ -584,11 +584,8 @@ fn Resequencer.skip(edit self, limit: Int) -> Span {
   span = if @slots.is_empty() {
     Span { first: @next, last: @next + min(u64(limit - 1), @counter.highest - @next) }
   } else {
-    @gap_at(0, min(limit, @slots.size))
-  }
-
-  if not @slots.is_empty() {
-    for done in 0..Int(span.size()) {
+    gap = @gap_at(0, min(limit, @slots.size))
+    for done in 0..Int(gap.size()) {
       invariant @slots.size == before.slots.size - done
       invariant every at in 0..@slots.size { identical(@slots[at], before.slots[done + at]) }
       invariant @size == @slots.count(slot => slot is not none)
@@ -597,7 +594,8 @@ fn Resequencer.skip(edit self, limit: Int) -> Span {
       _ = @slots.pop_front()
     }
 
-    if edit @timers is some(timers) { timers.remove(span) }
+    if edit @timers is some(timers) { timers.remove(gap) }
+    gap
   }
 
   @next = @counter.after(@next, span.size())
