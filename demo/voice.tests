@@ -1,5 +1,54 @@
 import system { FakeLog, FakeStdout }
 
+// ## Helpers
+
+// The number of the first stream's frame at this position.
+fn number_at(at: Int) -> u16 { u16.wrap(65_534 + at) }
+
+// That frame's packet.
+fn frame(at: Int) -> Input { :packet(0, number_at(at), "frame {at}") }
+
+// The line that's printed when that frame is played.
+fn played(at: Int) -> Text { "play {number_at(at)} frame {at}" }
+
+fn ticks(count: Size) -> List<Input> { List.filled(count, Input.tick) }
+
+fn printed(inputs: [Input]) -> List<Text> {
+  var stdout = FakeStdout.new()
+  with Console = edit stdout { run(inputs) }
+  text = stdout.out.utf8_lossy()
+  text.lines().map(line => copy line)
+}
+
+// What's printed before the call ends. A packet from another stream marks that place.
+fn printed_so_far(inputs: List<Input>) -> List<Text> {
+  lines = printed(inputs + [Input.packet(9, 0, "")])
+  copy lines[..lines.find("drop 0: it's from stream 9") else panic("the mark is missing")]
+}
+
+// Each line that the ticks after these inputs print, with its tick's number.
+fn printed_by_tick(inputs: List<Input>, count: Size) -> List<Text> {
+  var lines = List<Text>(), seen = printed_so_far(inputs).size
+  for tick in 1..=count {
+    so_far = printed_so_far(inputs + ticks(tick))
+    for line in so_far[seen..] { lines.push("{tick}: {line}") }
+    seen = so_far.size
+  }
+
+  lines
+}
+
+// What the listener hears.
+fn heard(inputs: [Input]) -> List<Text> {
+  printed(inputs).filter(line => line.starts_with("play") or line.starts_with("silence"))
+}
+
+fn without_requests(lines: [Text]) -> List<Text> {
+  lines.filter(line => not line.starts_with("ask"))
+}
+
+// ## The sample call
+
 test "the call is played in order, with silence for what was lost" {
   var stdout = FakeStdout.new()
   code = with Console = edit stdout, Log = FakeLog.new() { main() }
@@ -21,37 +70,7 @@ test "the call is played in order, with silence for what was lost" {
   ]
 }
 
-fn printed(inputs: [Input]) -> List<Text> {
-  var stdout = FakeStdout.new()
-  with Console = edit stdout { run(inputs) }
-  text = stdout.out.utf8_lossy()
-  text.lines().map(line => copy line)
-}
-
-// What the listener hears.
-fn heard(inputs: [Input]) -> List<Text> {
-  printed(inputs).filter(line => line.starts_with("play") or line.starts_with("silence"))
-}
-
-fn ticks(count: Size) -> List<Input> { List.filled(count, Input.tick) }
-
-// Each line that the ticks after these inputs print, with its tick's number.
-fn printed_by_tick(inputs: List<Input>, count: Size) -> List<Text> {
-  var lines = List<Text>(), seen = printed_so_far(inputs).size
-  for tick in 1..=count {
-    so_far = printed_so_far(inputs + ticks(tick))
-    for line in so_far[seen..] { lines.push("{tick}: {line}") }
-    seen = so_far.size
-  }
-
-  lines
-}
-
-// What's printed before the call ends. A packet from another stream marks that place.
-fn printed_so_far(inputs: List<Input>) -> List<Text> {
-  lines = printed(inputs + [Input.packet(9, 0, "")])
-  copy lines[..lines.find("drop 0: it's from stream 9") else panic("the mark is missing")]
-}
+// ## The playout delay
 
 test "the first four ticks play nothing, but count as time and end with a check" {
   packets: List<Input> = [:packet(0, 65_534, "a"), :packet(0, 4, "b"), :packet(0, 5, "c")]
@@ -95,32 +114,6 @@ test "making room, a reset and the end of the call don't wait for the delay" {
   expect printed([frame(0)]) == [played(0)]
 }
 
-test "a gap is asked for at once, and what's left of it three ticks later" {
-  start: List<Input> = [:packet(0, 65_534, "a")]
-  packets: List<Input> = [:packet(0, 4, "b"), :packet(0, 5, "c")]
-  expect printed(start + ticks(4) + packets + ticks(8)) == [
-    "ask again for [65535, 0-3]",
-    "play 65534 a",
-    "silence for 65535",
-    "silence for 0",
-    "ask again for [1-3]",
-    "silence for 1",
-    "silence for 2",
-    "silence for 3",
-    "play 4 b",
-    "play 5 c",
-  ]
-}
-
-// The first stream's packet at this position, and the line that's printed when it's played.
-fn frame(at: Int) -> Input { :packet(0, u16.wrap(65_534 + at), "frame {at}") }
-
-fn played(at: Int) -> Text { "play {u16.wrap(65_534 + at)} frame {at}" }
-
-fn without_requests(lines: [Text]) -> List<Text> {
-  lines.filter(line => not line.starts_with("ask"))
-}
-
 test "every frame is played though each pair of packets is swapped" {
   var inputs = List<Input>()
   for at in 0..1000 { inputs.extend([frame(at ^ 1), :tick]) }
@@ -160,6 +153,25 @@ test "no frame is silenced for being up to four ticks late" (phrases: List<List<
   expect without_requests(printed(inputs)) == List.filled_by(sent, played)
 }
 
+// ## Requests
+
+test "a gap is asked for at once, and what's left of it three ticks later" {
+  start: List<Input> = [:packet(0, 65_534, "a")]
+  packets: List<Input> = [:packet(0, 4, "b"), :packet(0, 5, "c")]
+  expect printed(start + ticks(4) + packets + ticks(8)) == [
+    "ask again for [65535, 0-3]",
+    "play 65534 a",
+    "silence for 65535",
+    "silence for 0",
+    "ask again for [1-3]",
+    "silence for 1",
+    "silence for 2",
+    "silence for 3",
+    "play 4 b",
+    "play 5 c",
+  ]
+}
+
 test "a stream after a reset is asked for on the same schedule" {
   reset: List<Input> = [:sender_reset(1, 0), :packet(1, 0, "a")]
   inputs = ticks(7) + reset + ticks(4) + [Input.packet(1, 7, "b")] + ticks(7)
@@ -167,38 +179,23 @@ test "a stream after a reset is asked for on the same schedule" {
     == ["ask again for [1-6]", "ask again for [3-6]"]
 }
 
-test "a straggler from before a reset doesn't silence the new stream" {
-  expect heard([
-    :sender_reset(1, 5000),
-    :sender_reset(2, 700),
-    :packet(1, 5000, "old"),
-    :packet(2, 700, "new"),
-  ]) == ["play 700 new"]
-}
-
-test "a reset that arrives twice doesn't play a frame twice" {
-  twice: List<Input> = [:sender_reset(1, 700), :packet(1, 700, "once")]
-  expect heard(twice + ticks(5) + twice + ticks(5)) == ["play 700 once"]
-}
+// ## Packets that are far ahead
 
 test "a stray packet that's far ahead is dropped, and every real frame is played" {
   stray_at = each(0..9)
   var inputs = List<Input>(), expected = List<Text>()
   for at in 0..9 {
-    number = u16.wrap(65_534 + at)
     if at == stray_at {
-      inputs.push(:packet(0, number +% 20_000, "stray"))
-      expected.push("drop {number +% 20_000}: this number is ahead of the window")
+      inputs.push(frame(at + 20_000))
+      expected.push("drop {number_at(at + 20_000)}: this number is ahead of the window")
     }
 
-    inputs.extend([:packet(0, number, "frame {at}"), :tick])
+    inputs.extend([frame(at), :tick])
     if at >= 4 { expected.push(played(at - 4)) }
   }
 
   for at in 5..9 { expected.push(played(at)) }
-  var stdout = FakeStdout.new()
-  with Console = edit stdout { run(inputs) }
-  expect stdout.out.utf8_lossy() == expected.join("\n") + "\n"
+  expect printed(inputs) == expected
 }
 
 test "one packet pushes out at most 3,000 frames" {
@@ -219,6 +216,22 @@ test "after an outage that's past the limit, packets are dropped until the sende
   resumed = reset + [Input.packet(1, 3102, "d")]
   expect printed_so_far(resumed) == printed_so_far(reset)
   expect printed(resumed) == printed_so_far(reset) + ["play 3102 d"]
+}
+
+// ## Keeping streams apart
+
+test "a straggler from before a reset doesn't silence the new stream" {
+  expect heard([
+    :sender_reset(1, 5000),
+    :sender_reset(2, 700),
+    :packet(1, 5000, "old"),
+    :packet(2, 700, "new"),
+  ]) == ["play 700 new"]
+}
+
+test "a reset that arrives twice doesn't play a frame twice" {
+  twice: List<Input> = [:sender_reset(1, 700), :packet(1, 700, "once")]
+  expect heard(twice + ticks(5) + twice + ticks(5)) == ["play 700 once"]
 }
 
 // What else may turn up during stream 2: packets of the streams on either side, and repeats of the
