@@ -1,4 +1,5 @@
 import sim
+import ./tests/fixtures { holding, usual_schedule }
 
 // A buffer for a counter that runs from 0 to 99.
 fn buffer_at(first: u64, window: Size = 10) -> Resequencer<Text> {
@@ -50,12 +51,8 @@ test "each bad setting has its own message" {
 test "the smallest counter that works has three numbers" {
   expect Resequencer<Text>.new(5, Counter { lowest: 5, highest: 6 }, 1) fails :window_too_large
 
-  var buffer = Resequencer<Text>.with_schedule(
-    7,
-    Counter { lowest: 5, highest: 7 },
-    1,
-    Schedule(wait: 10, interval: 30, tries: 2, deadline: 100),
-  )
+  counter = Counter { lowest: 5, highest: 7 }
+  var buffer = Resequencer<Text>.with_schedule(7, counter, 1, usual_schedule())
   expect buffer.insert(5, "a") fails :beyond_window
   expect buffer.insert(6, "b") fails :late
   expect buffer.make_room_for(5, limit: 2) fails LimitTooLarge {}
@@ -76,8 +73,7 @@ test "an old item is mistaken for a new one only when the window comes round to 
 }
 
 test "a sender that gets a whole cycle ahead overtakes the items that are held" {
-  var buffer = Resequencer<u64>.new(0, Counter.of_bits(8), 8)
-  for item in u64(1)..=7 { buffer.insert(item, item) }
+  var buffer = holding([1, 2, 3, 4, 5, 6, 7], window: 8, schedule: none)
   for item in u64(8)..=127 { expect buffer.insert(item, item) fails :beyond_window }
   for item in u64(128)..=255 { expect buffer.insert(item, item) fails :late }
   buffer.insert(0, 256)
@@ -179,30 +175,23 @@ test "the longest jump on a 64-bit counter is reported at once" {
     == [:skipped(span(top, top)), :released(0, "a"), :skipped(span(1, top / 2 - 2))]
 }
 
-// A buffer for 8 bits, with a window of 8, that expects 0 and holds 2.
-fn holding_two() -> Resequencer<Text> {
-  var buffer = Resequencer<Text>.new(0, Counter.of_bits(8), 8)
-  buffer.insert(2, "a")
-  buffer
-}
-
 test "making room moves as far as the limit, and never part of the way" {
-  var buffer = holding_two()
+  var buffer = holding([2], window: 8, schedule: none)
   expect buffer.make_room_for(24, limit: 16) == [] and buffer.make_room_for(8, limit: 0) == []
   expect buffer.make_room_for(23, limit: 16)
-    == [:skipped(span(0, 1)), :released(2, "a"), :skipped(span(3, 15))]
+    == [:skipped(span(0, 1)), :released(2, 2), :skipped(span(3, 15))]
   expect buffer.next == 16
 }
 
 test "a limit must be smaller than half the range, whatever the number" {
-  var buffer = holding_two()
+  var buffer = holding([2], window: 8, schedule: none)
   for number in [u64(23), 3, 300] {
     expect buffer.make_room_for(number, limit: 128) fails LimitTooLarge {}
   }
 
   expect buffer.make_room_for(300, limit: 127) == [] and buffer.make_room_for(135, limit: 127) == []
   expect buffer.make_room_for(134, limit: 127)
-    == [:skipped(span(0, 1)), :released(2, "a"), :skipped(span(3, 126))]
+    == [:skipped(span(0, 1)), :released(2, 2), :skipped(span(3, 126))]
   expect buffer.next == 127
 }
 

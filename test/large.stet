@@ -1,5 +1,6 @@
 // Runs long streams and large windows through the built package, which generated tests don't reach.
 import resequencer { Counter, Event, Resequencer, Schedule }
+import /tests/fixtures { usual_schedule }
 
 // Checks what comes out. Each item is its own position in the stream.
 type Receiver { range: Int, position: Int = 0, released: Int = 0 }
@@ -66,7 +67,7 @@ fn many_gaps(gaps: Size) {
 // Holds a million items behind two losses, and checks after each arrival.
 fn stalled_on_schedule() {
   started = Clock.monotonic()
-  schedule = Schedule.new(wait: 10, interval: 30, tries: 2, deadline: none)
+  schedule = usual_schedule(deadline: none)
   var buffer = Resequencer<u64>.with_schedule(0, Counter.of_bits(32), 1_000_000, schedule)
   var log = List<Text>(), due: u64? = none
   for number in u64(1)..1_000_000 {
@@ -109,7 +110,7 @@ fn many_timers(gaps: Size) {
 const long_gap: u64 = 999_999
 
 fn with_long_gap() -> Resequencer<u64> {
-  schedule = Schedule.new(wait: 10, interval: 30, tries: 2, deadline: 100)
+  schedule = usual_schedule()
   var buffer = Resequencer<u64>.with_schedule(0, Counter.of_bits(32), 1_000_000, schedule)
   buffer.insert(long_gap, long_gap)
   buffer

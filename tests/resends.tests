@@ -1,15 +1,7 @@
 // Buffers with a schedule, as their user sees them.
 import random
 import resequencer { CheckError, Counter, Resequencer, Schedule }
-
-fn usual() -> Schedule { Schedule(wait: 10, interval: 30, tries: 2, deadline: 100) }
-
-// A buffer for 8 bits, with a window of 16, that holds these numbers as its items.
-fn holding(numbers: [u64], first: u64 = 0, schedule: Schedule = usual()) -> Resequencer<u64> {
-  var buffer = Resequencer<u64>.with_schedule(first, Counter.of_bits(8), 16, schedule)
-  for number in numbers { buffer.insert(number, number) }
-  buffer
-}
+import ./fixtures { holding, usual_schedule }
 
 // Makes a check, and puts all that it returns into words.
 fn check(edit buffer: Resequencer<u64>, now: u64, budget: u64 = 1000) -> Text {
@@ -25,9 +17,14 @@ fn check(edit buffer: Resequencer<u64>, now: u64, budget: u64 = 1000) -> Text {
 
 test "a schedule doesn't excuse bad settings" {
   bits = Counter.of_bits(8)
-  expect Resequencer<u64>.with_schedule(0, bits, 0, usual()) fails :empty_window
-  expect Resequencer<u64>.with_schedule(0, bits, 128, usual()) fails :window_too_large
-  expect Resequencer<u64>.with_schedule(256, bits, 16, usual()) fails :first_outside_counter
+  expect Resequencer<u64>.with_schedule(0, bits, 0, usual_schedule()) fails :empty_window
+  expect Resequencer<u64>.with_schedule(0, bits, 128, usual_schedule()) fails :window_too_large
+  expect Resequencer<u64>.with_schedule(
+    256,
+    bits,
+    16,
+    usual_schedule(),
+  ) fails :first_outside_counter
 }
 
 test "a buffer without a schedule can't be checked, and nothing is ever due" {
@@ -133,7 +130,7 @@ test "a first request goes before a repeat only if it has been due longer" {
 }
 
 test "a number in the next cycle starts afresh, even with no check in between" {
-  var buffer = Resequencer<u64>.with_schedule(0, Counter.of_bits(3), 3, usual())
+  var buffer = Resequencer<u64>.with_schedule(0, Counter.of_bits(3), 3, usual_schedule())
   buffer.insert(1, 1)
   expect check(edit buffer, 0) == "" and check(edit buffer, 10) == "ask [0]"
   buffer.insert(0, 0)
@@ -149,7 +146,7 @@ test "a number in the next cycle starts afresh, even with no check in between" {
 
 test "requests are split at the wrap of a 64-bit counter" {
   top = u64.max_value()
-  var buffer = Resequencer<u64>.with_schedule(top - 1, Counter.of_bits(64), 16, usual())
+  var buffer = Resequencer<u64>.with_schedule(top - 1, Counter.of_bits(64), 16, usual_schedule())
   buffer.insert(2, 2)
   expect check(edit buffer, 0) == "" and check(edit buffer, 10) == "ask [{top - 1}-{top}, 0-1]"
 }
@@ -242,7 +239,7 @@ test "numbers that went missing together take turns, however the checks are pace
   checks: List<(Tiny, Tiny)>,
 ) {
   schedule = Schedule(u64(wait), u64(interval + 1), tries: u64.max_value(), deadline: none)
-  var buffer = holding([u64(first +% 12)], u64(first), schedule)
+  var buffer = holding([u64(first +% 12)], u64(first), schedule: schedule)
   var requests = List.filled(12, 0), now: u64 = 0
   for (pause, budget) in checks {
     now += u64(pause)

@@ -1,15 +1,9 @@
 // Changing the window of a running buffer, as its user sees it.
 import resequencer { Counter, Resequencer, Schedule, WindowInUse }
-
-// A buffer for 8 bits that holds these numbers as its items.
-fn holding(numbers: [u64], first: u64 = 0, window: Size = 4) -> Resequencer<u64> {
-  var buffer = Resequencer<u64>.new(first, Counter.of_bits(8), window)
-  for number in numbers { buffer.insert(number, number) }
-  buffer
-}
+import ./fixtures { holding }
 
 test "a larger window accepts what was beyond the old one" {
-  var buffer = holding([2])
+  var buffer = holding([2], window: 4, schedule: none)
   expect buffer.insert(6, 6) fails :beyond_window
   buffer.set_window(8)
   expect buffer.window == 8 and buffer.next == 0 and buffer.size == 1
@@ -20,7 +14,7 @@ test "a larger window accepts what was beyond the old one" {
 }
 
 test "a smaller window refuses what was inside the old one" {
-  var buffer = holding([1], window: 16)
+  var buffer = holding([1], window: 16, schedule: none)
   buffer.set_window(4)
   expect buffer.insert(4, 4) fails :beyond_window
   buffer.insert(3, 3)
@@ -28,14 +22,14 @@ test "a smaller window refuses what was inside the old one" {
 }
 
 test "being told that an item would fit reserves nothing" {
-  var buffer = holding([], window: 6)
+  var buffer = holding([], window: 6, schedule: none)
   expect buffer.refusal(5) is none
   buffer.set_window(2)
   expect buffer.insert(5, 5) fails :beyond_window
 }
 
 test "a window has to be one that a new buffer could have" {
-  var buffer = holding([])
+  var buffer = holding([], window: 4, schedule: none)
   expect buffer.set_window(0) fails :empty_window
   expect buffer.set_window(128) fails :window_too_large
   expect buffer.window == 4
@@ -56,7 +50,7 @@ test "the largest window that there is can be set, and taken back" {
 }
 
 test "a window can't leave out an item that is held, even across the wrap" {
-  var buffer = holding([3], first: 250, window: 16)
+  var buffer = holding([3], first: 250, window: 16, schedule: none)
   expect buffer.set_window(each(1, 9)) fails WindowInUse { needed: 10 }
   expect buffer.set_window(0) fails :empty_window
   expect buffer.window == 16 and buffer.refusal(9) is none
@@ -65,7 +59,7 @@ test "a window can't leave out an item that is held, even across the wrap" {
 }
 
 test "a window that was refused fits once the buffer has moved on by the difference" {
-  var buffer = holding([0, 9], window: 16)
+  var buffer = holding([0, 9], window: 16, schedule: none)
   expect buffer.set_window(4) fails WindowInUse { needed: 10 }
   expect "{buffer.skip_to(6)}" == "[released(0, 0), skipped(1-5)]"
   buffer.set_window(4)
@@ -75,16 +69,14 @@ test "a window that was refused fits once the buffer has moved on by the differe
 expect "{WindowInUse { needed: 10 }}" == "the items that are held need a window of at least 10"
 
 test "making room goes by the new window" {
-  var buffer = holding([255], first: 254)
+  var buffer = holding([255], first: 254, window: 4, schedule: none)
   buffer.set_window(10)
   expect buffer.make_room_for(7, limit: 20) == []
   expect "{buffer.make_room_for(9, limit: 20)}" == "[skipped(254), released(255, 255)]"
 }
 
 test "the schedule, the time and each number's clock and tries carry on" {
-  schedule = Schedule(wait: 10, interval: 30, tries: 2, deadline: 100)
-  var buffer = Resequencer<u64>.with_schedule(0, Counter.of_bits(8), 4, schedule)
-  buffer.insert(2, 2)
+  var buffer = holding([2], window: 4)
   _ = buffer.check(0, budget: 1000)
   expect "{buffer.check(10, budget: 1000).requests}" == "[0-1]"
   buffer.set_window(16)
@@ -103,7 +95,7 @@ test "the schedule, the time and each number's clock and tries carry on" {
 }
 
 test "a restart keeps the new window" {
-  var buffer = holding([])
+  var buffer = holding([], window: 4, schedule: none)
   buffer.set_window(8)
   _ = buffer.restart(100)
   buffer.insert(107, 107)

@@ -1,5 +1,6 @@
 // Work for test/costs.sh to measure. Each function takes the size that the script varies.
 import resequencer { Counter, Resequencer, Schedule }
+import ./fixtures { usual_schedule }
 
 // A stream of `count` items that own memory, which makes every call and meets every refusal.
 pub fn long_stream(count: Size) {
@@ -34,8 +35,7 @@ pub fn never_empty(count: Size) {
 }
 
 fn scheduled(window: Size, deadline: u64? = none) -> Resequencer<Int> {
-  schedule = Schedule.new(wait: 10, interval: 30, tries: 2, deadline)
-  Resequencer<Int>.with_schedule(0, Counter.of_bits(32), window, schedule)
+  Resequencer<Int>.with_schedule(0, Counter.of_bits(32), window, usual_schedule(deadline))
 }
 
 // A stream of `count` items with a schedule, in which timers end in every way that they can.
