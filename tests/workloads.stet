@@ -2,6 +2,30 @@
 import resequencer { Counter, Resequencer, Schedule }
 import ./fixtures { usual_schedule }
 
+// ## Buffers to start from
+
+fn empty(n: Size) -> Resequencer<Int> { Resequencer<Int>.new(0, Counter.of_bits(32), n) }
+
+// A buffer with one long gap, and an item in its last slot.
+fn stretched(n: Size) -> Resequencer<Int> {
+  var buffer = empty(n)
+  buffer.insert(u64(n - 1), 0)
+  buffer
+}
+
+// A buffer that lacks every other item.
+fn striped(n: Size) -> Resequencer<Int> {
+  var buffer = empty(n)
+  for position in 1..n by 2 { buffer.insert(u64(position), position) }
+  buffer
+}
+
+fn scheduled(window: Size, deadline: u64? = none) -> Resequencer<Int> {
+  Resequencer<Int>.with_schedule(0, Counter.of_bits(32), window, usual_schedule(deadline))
+}
+
+// ## Memory
+
 // A stream of `count` items that own memory, which makes every call and meets every refusal.
 pub fn long_stream(count: Size) {
   var buffer = Resequencer<Text>.new(0, Counter.of_bits(8), 64)
@@ -34,8 +58,10 @@ pub fn never_empty(count: Size) {
   }
 }
 
-fn scheduled(window: Size, deadline: u64? = none) -> Resequencer<Int> {
-  Resequencer<Int>.with_schedule(0, Counter.of_bits(32), window, usual_schedule(deadline))
+// Holds only a few items, whatever the window would allow.
+pub fn nearly_idle(window: Size) {
+  var buffer = empty(window)
+  for position in reverse 0..10 { buffer.insert(u64(position), position) }
 }
 
 // A stream of `count` items with a schedule, in which timers end in every way that they can.
@@ -68,26 +94,20 @@ pub fn never_checked(count: Size) {
   }
 }
 
-// All of a window but its last number is missing, and is asked for.
-pub fn all_missing(window: Size) {
-  var buffer = scheduled(window)
-  buffer.insert(u64(window - 1), 0)
-  for now in [u64(0), 10] { _ = buffer.check(now, budget: u64(window)) }
-}
-
 // Uses every slot of a window, for several turns of it.
 pub fn full_window(window: Size) {
-  var buffer = Resequencer<Int>.new(0, Counter.of_bits(32), window)
+  var buffer = empty(window)
   for position in 0..4 * window {
     if position >= window { _ = buffer.pop() }
     buffer.insert(u64(position), position)
   }
 }
 
-// Holds only a few items, whatever the window would allow.
-pub fn nearly_idle(window: Size) {
-  var buffer = Resequencer<Int>.new(0, Counter.of_bits(32), window)
-  for position in reverse 0..10 { buffer.insert(u64(position), position) }
+// All of a window but its last number is missing, and is asked for.
+pub fn all_missing(window: Size) {
+  var buffer = scheduled(window)
+  buffer.insert(u64(window - 1), 0)
+  for now in [u64(0), 10] { _ = buffer.check(now, budget: u64(window)) }
 }
 
 // Sets the window, and passes one item through it.
@@ -115,25 +135,11 @@ pub fn narrowed_at_once(count: Size) { narrowed(count, step: 1020) }
 
 pub fn narrowed_slowly(count: Size) { narrowed(count, step: 1) }
 
-// In the rest, the window has `n` slots, and the work should be in proportion to `n`. Most make
-// about `n` calls, so a call that looked at every slot would make that quadratic. Those that have
-// about `n` timers may take `n log n`.
-
-fn empty(n: Size) -> Resequencer<Int> { Resequencer<Int>.new(0, Counter.of_bits(32), n) }
-
-// A buffer with one long gap, and an item in its last slot.
-fn stretched(n: Size) -> Resequencer<Int> {
-  var buffer = empty(n)
-  buffer.insert(u64(n - 1), 0)
-  buffer
-}
-
-// A buffer that lacks every other item.
-fn striped(n: Size) -> Resequencer<Int> {
-  var buffer = empty(n)
-  for position in 1..n by 2 { buffer.insert(u64(position), position) }
-  buffer
-}
+// ## Linear work
+//
+// The window has `n` slots, and the work should be in proportion to `n`. Most of these make about
+// `n` calls, so a call that looked at every slot would make that quadratic. The script also counts
+// the work of `full_window`, above.
 
 pub fn fill_backward(n: Size) {
   var buffer = empty(n)
@@ -272,6 +278,10 @@ pub fn check_while_stalled(n: Size) {
   }
 }
 
+// ## Work that may grow as `n log n`
+//
+// These have about `n` timers, and changing one may take logarithmic time.
+
 // A long gap fills in, but for its ends. Nothing pays for the timers that it once had, even before
 // the next check.
 pub fn check_after_filling(n: Size) {
@@ -305,7 +315,7 @@ pub table Backlog | wait: u64 | interval: u64 | tries: u64 | first_budget: u64? 
 }
 
 // With about `n` numbers missing throughout, each round has one or two go missing, arrive, be
-// passed, be started and be asked for. The work may grow as `n log n`.
+// passed, be started and be asked for.
 pub fn beside_a_backlog(n: Size, backlog: Backlog) {
   deadline: u64 = if backlog.expires { u64(n) } else { 1 << 50 }
   schedule = Schedule.new(backlog.wait, backlog.interval, backlog.tries, deadline)
