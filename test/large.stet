@@ -27,6 +27,11 @@ fn Receiver.handle(edit self, events: [Event<Int>]) {
   }
 }
 
+// A run with a time limit calls this after each step, so that a slow one stops at the limit.
+fn keep_to_ten_seconds(started: MonotonicTime, run: Str) {
+  if Clock.monotonic() - started >= 10s { panic("{run} took 10 seconds") }
+}
+
 // Sends blocks of items, each backward, and loses one item in a thousand.
 fn stream(bits: Int, window: Size, block: Size, blocks: Size) {
   started = Clock.monotonic()
@@ -78,12 +83,11 @@ fn stalled_on_schedule() {
     if checked.requests.is_empty() == (due == number) { panic("the wrong time was due") }
     for span in checked.requests { log.push("{span} at {number}") }
     due = buffer.next_check()
+    keep_to_ten_seconds(started, "a million checks")
   }
 
   if log != ["0 at 11", "0 at 41", "500000 at 500011", "500000 at 500041"] { panic("asked {log}") }
-  elapsed = Clock.monotonic() - started
-  if elapsed >= 10s { panic("the checks took {elapsed}") }
-  Console.print("a million checks in {elapsed}")
+  Console.print("a million checks in {Clock.monotonic() - started}")
 }
 
 // Loses every other item, asks for each twice, and gives up on them all in one check.
@@ -116,10 +120,6 @@ fn with_long_gap() -> Resequencer<u64> {
   buffer
 }
 
-fn keep_to_ten_seconds(started: MonotonicTime) {
-  if Clock.monotonic() - started >= 10s { panic("a long gap took 10 seconds") }
-}
-
 // Checks whenever it's told to, with a small budget, until the gap is given up on.
 fn wait_out_long_gap() {
   started = Clock.monotonic()
@@ -133,7 +133,7 @@ fn wait_out_long_gap() {
       requests += span.size()
     }
 
-    keep_to_ten_seconds(started)
+    keep_to_ten_seconds(started, "waiting out a long gap")
   }
 
   if requests != 2 * long_gap { panic("{requests} numbers were asked for") }
@@ -155,7 +155,7 @@ fn fill_long_gap(is_backward: Bool) {
     if not checked.events.is_empty() or not checked.requests.is_empty() { panic("a check acted") }
     due: u64? = if arrived < long_gap { 10 } else { none }
     if buffer.next_check() != due { panic("the wrong time was due after {arrived} arrivals") }
-    keep_to_ten_seconds(started)
+    keep_to_ten_seconds(started, "filling a long gap")
   }
 
   Console.print("a long gap was filled in {Clock.monotonic() - started}")
