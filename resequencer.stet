@@ -296,6 +296,9 @@ pub fn Resequencer.insert(edit self, number: u64, take item: T) fails Refusal {
   offset = Int(@counter.distance(@next, number))
   if offset < @slots.size {
     @slots[offset] = item
+
+    // Without this step, the proof about `size` takes a long search.
+    prove @slots.count(slot => slot is not none) == before.size + 1
     if edit @timers is some(timers) { timers.remove(Span { first: number, last: number }) }
   } else {
     if edit @timers is some(timers) { timers.add(@next, @slots.size, offset) }
