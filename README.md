@@ -154,6 +154,9 @@ heartbeat or an end mark, and repeat that until you acknowledge it.
    than that, it takes those that have been due longest, and breaks ties in sequence order. Those
    that are left over stay due and use no try. Requests are spans, in sequence order.
 
+**A check that comes at or after a number's deadline skips it without asking,** even if it has never
+been asked for. So keep your timer to what `next_check` says.
+
 A number's timer ends when it arrives or is passed, by any call. A `restart` keeps the schedule and
 the last check's time. A time past 2^64 - 1 never comes.
 
@@ -182,9 +185,13 @@ bound on delay below, like any other.
   numbers that haven't been sent. Both bounds go by the window in force when an item arrives, so a
   larger window shortens them even for items that are already on their way.
 - **Bound the sender's lead.** If you rely on `make_room_for` to keep up, nothing may arrive more
-  than `limit` after the furthest arrival so far. At first, that's the number before `first`.
+  than `limit` after the furthest arrival so far. At first, that's the number before `first`. If you
+  don't make room, each arrival must still be less than a whole cycle ahead of `next`. Otherwise it
+  can take the place of a missing item with the same number, and come out too early.
 - **Keep streams apart.** After `restart`, the buffer can't tell an old stream's stragglers from the
   new one's items. Have the sender label its streams, and drop the others, as the voice demo does.
+- **Use a clock that never goes back,** if you have a schedule. After one check with a time that's
+  too large, every earlier time fails, even after `restart`. It takes a new buffer to recover.
 
 ### Choosing a limit
 A number alone can't say whether it's ahead or behind, so the limit decides: whatever you add to the
@@ -205,7 +212,8 @@ then the new cycle's items come out of order with those that are held. So it's u
    by a timestamp, a message from the sender, or a run of refused arrivals with consecutive numbers
    that's longer than stragglers could explain.
 2. Call `skip_to(number)` with the latest arrival's number. It releases what's held, and reports the
-   rest as skipped.
+   rest as skipped. After an outage of more than a cycle it reports too few numbers, since the
+   buffer can't tell how often the counter has come round.
 3. If that fails with `:late`, the sender is half a cycle or more ahead. Call `restart(number)`,
    which releases what's held but doesn't report the numbers after it.
 4. Insert that arrival, and carry on. Items from before the outage still have to keep to the bound
@@ -217,6 +225,9 @@ The buffer keeps one slot for each number from `next` to the furthest item that 
 it takes about three times the bytes of those slots. Choose a window that fits in memory, since one
 early item can take all of it. The lists that calls return are extra, and flushing a full window of
 Ints can double the peak.
+
+Once there's any storage, it's at least four slots, even with a window of 1. That matters if your
+items are large. It only goes below four when a smaller window frees the spare storage.
 
 A larger window takes no memory until items need it. A smaller one frees the spare storage if the
 buffer has grown to more than one and a half times that many slots. That moves the slots and timers

@@ -90,6 +90,14 @@ test "after an outage that outruns the limit, README.md's advice brings the stre
   expect receiver.events == receiver.all_but([], item + 100)[item..]
 }
 
+test "after an outage of more than a cycle, that advice leaves a cycle unreported" {
+  var receiver = Receiver(range: 256, window: 8, limit: 16)
+  for item in [1, 300] { receiver.receive(item) }
+  expect receiver.refused == [(300, :beyond_window)]
+  expect "{receiver.buffer.skip_to(receiver.number(300))}"
+    == "[skipped(0), released(1, 1), skipped(2-43)]"
+}
+
 // Counters are small, so that most runs wrap.
 type Range = Int where 3 <= it <= 40
 data Link { range: Range, window: u8, limit: u8 }

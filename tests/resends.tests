@@ -113,6 +113,11 @@ test "a check moves just past the furthest number whose deadline has come, acros
   expect buffer.pop() == (2, 2) and "{buffer.missing()}" == "[3-4]"
 }
 
+test "a check at or after the deadline skips a number that was never asked for" {
+  var buffer = holding([2])
+  expect check(edit buffer, 0) == "" and check(edit buffer, each(100, 101)) == "skipped 0-1"
+}
+
 test "a deadline of 0 gives up in the check that first sees a gap" {
   var buffer = holding([1], schedule: Schedule(wait: 0, interval: 30, tries: 2, deadline: 0))
   expect check(edit buffer, each(0, 7)) == "skipped 0"
