@@ -1,10 +1,15 @@
 # resequencer
-A bounded resequencing buffer. Numbered items of any type go in as they arrive, and come out in
-sequence, even when the counter wraps. The buffer holds early arrivals, lists the gaps, and gives up
-on one only when you say so. It reports every number that it skips. With a schedule, it also tells
-you when to ask for a resend, and gives up at your deadline.
+This package puts numbered items back in order. You insert items of any type as they arrive, and
+they come out in sequence, even when the sender's counter wraps. Use it to reorder a network's
+packets, or to write the results of parallel workers in input order.
 
-Add it to a program with `stet add PATH/TO/THIS/FOLDER local/resequencer`.
+The buffer holds early arrivals, lists the gaps, and gives up on one only when you say so. It reports
+every number that it skips. With a schedule, it also tells you when to ask for a resend, and gives up
+at your deadline.
+
+## Putting items in order
+Add the package to a program with `stet add PATH/TO/THIS/FOLDER local/resequencer`. Insert each item
+as it arrives, pop all those that are ready, and flush the buffer when the stream ends.
 
 ```stet
 import local/resequencer { Counter, Resequencer }
@@ -39,9 +44,19 @@ demo/voice.stet is a voice receiver that asks for resends, and plays four ticks 
 can arrive in time. demo/batch.stet writes the results of parallel workers in input order.
 
 ## Calls
+The rest of this page uses these words.
+
+- The **counter** is the numbers that the sender uses. After its highest, it wraps to its lowest.
+- The **range**, or `range` in a formula, is how many numbers the counter has, such as 65,536 for
+  16 bits. A **cycle** is one pass through all of them.
+- **`next`** is the number that the buffer will release or skip next.
+- The **window** is how many numbers the buffer accepts, starting with `next`.
+- A number is **missing** if the buffer is waiting for it and holds a later item. A **gap** is a run
+  of missing numbers.
+
 | Call | What it does |
 |-|-|
-| `Resequencer<T>.new(first, counter, window)` | Makes a buffer. It fails unless `first` is in the counter's range, and the window is at least 1 and smaller than half that range. |
+| `Resequencer<T>.new(first, counter, window)` | Makes a buffer. It fails unless `first` is one of the counter's numbers, and the window is at least 1 and smaller than half the range. |
 | `insert(number, item)` | Holds an item. It fails with `:duplicate`, `:late`, `:beyond_window` or `:outside_counter`, and then changes nothing. |
 | `refusal(number)` | Says why `insert` would fail, if it would. Ask first if you can't copy the item, since a refused one is dropped. The answer reserves nothing. |
 | `pop()` | Releases the next number and its item, or returns none if it hasn't arrived. |
@@ -55,7 +70,8 @@ since the buffer drops an item that it refuses.
 A counter is `Counter.of_bits(n)` for 1 to 64 bits, or any range, such as
 `Counter { lowest: 1, highest: 255 }`. If your numbers never wrap, use 64 bits.
 
-These calls give up on missing numbers. Each returns a list of `:released(number, item)` and
+### Giving up
+Five calls give up on missing numbers. Each returns a list of `:released(number, item)` and
 `:skipped(span)` events, which covers every number that it moved past, in order.
 
 | Call | How far it moves |
@@ -64,7 +80,7 @@ These calls give up on missing numbers. Each returns a list of `:released(number
 | `skip_to(number)` | To `number`, which may be beyond the window. It fails if that's late or outside the counter. |
 | `make_room_for(number, limit)` | Just far enough to make `number` the last of the window, if that's a move of 1 to `limit` numbers, even where `insert` calls it late. Otherwise it doesn't move at all. It fails with `LimitTooLarge` unless `limit`, which may be 0, is smaller than half the range. |
 | `flush()` | Past the last item that is held. If you know where the stream ends, `skip_to` the number after that, which also reports a lost tail. |
-| `restart(first)` | It flushes, and then expects a new stream that starts at `first`. |
+| `restart(first)` | It flushes, and then expects a new stream that starts at `first`, with the same counter and window. |
 
 A `Span` is the numbers `first..=last`. It never wraps, so a gap across the wrap is two spans.
 
@@ -143,7 +159,7 @@ heartbeat or an end mark, and repeat that until you acknowledge it.
 |-|-|
 | `Schedule.new(wait, interval, tries, deadline)` | Makes a schedule. It fails with `ZeroInterval` if the interval is 0. The others may be 0, and a deadline of `none` means never. |
 | `Resequencer<T>.with_schedule(first, counter, window, schedule)` | Makes a buffer as `new` does. Every other call works on it, and gives the same answers. |
-| `check(now, budget)` | Takes the steps below, and returns their `events` and `requests`. It fails with `:time_went_back` if `now` is before the last check's time, or with `:no_schedule`, and then changes nothing. |
+| `check(now, budget)` | Takes the steps below, and returns their `events` and `requests`. It fails with `:time_went_back` if `now` is before the last check's time, or with `:no_schedule` if the buffer has none, and then changes nothing. |
 | `next_check()` | The earliest time at which a request or a deadline is due, or none. If that's past, or a missing number has no clock yet, it's the last check's time, or 0 before any. |
 
 1. Each missing number that has no clock gets one, starting now.
@@ -245,13 +261,25 @@ none for the other missing numbers, or for items that stay held. `next_check` ta
 On our machine, it took about 2 s to ask twice for each of a million numbers and give up on them.
 A buffer without a schedule allocates nothing for this, and carries only one empty pointer.
 
-## What's proved
-**Each call,** for any counter, window and state of the buffer:
+## What you can rely on
+The buffer never loses an item that it has accepted, and reports each number that it moves past
+exactly once, as released or skipped. It refuses an item only for the reason that it gives, and then
+changes nothing. With a schedule, it asks only for numbers that are missing and due, keeps to your
+budget and tries, and skips a number in a check only once its deadline has come. No call on the
+buffer hangs, or panics while memory lasts. All of that is proved for each call.
+
+If you follow "What you have to keep to", a whole stream comes out in the sender's order, with each
+item at most once, however often the counter wraps. That's proved for a buffer without a schedule,
+and only tested for one that has a schedule. The times and bytes under "Costs", the advice on this
+page and the demos aren't proved. The next three sections give the details.
+
+### What's proved
+**Each call** keeps these rules, for any counter, window and state of the buffer:
 - Every number that a call moves past is reported once, in order. It's released with its own item
   if one was held, and is skipped otherwise. The items after it stay as they were. `restart`
   doesn't report the numbers between two streams.
-- Each call moves exactly as far as the tables above say, and only `check` and the five that give up
-  can skip.
+- Each call moves exactly as far as the tables above say. Only `skip_gap`, `skip_to`,
+  `make_room_for`, `flush`, `restart` and `check` can skip.
 - `make_room_for` never moves past more than `limit` numbers. A number that's 1 to
   `range - window - limit` behind `next` doesn't move the buffer, and is still refused afterward.
 - `new` and `restart` fail exactly when a setting is invalid, and give a reason that applies.
@@ -318,15 +346,15 @@ streams for Int. `stet prove -v` shows them all, while `--list-claims` names jus
 claim. For your own type, they're proved when a claim of yours relies on them. The buffer never
 looks inside an item.
 
-## What's checked at run time
+### What's checked at run time
 Your build keeps the buffer's run-time checks, so code under `must not panic` can't call it, though
 code under `must only panic explicitly` can. These mistakes of yours panic: a counter or a span that
 ends before it starts, a span of all 2^64 numbers, a count of bits outside 1 to 64, a window that
 isn't a `Size` (0 to 2^56), and giving a counter's `after` or `distance` a number outside its range,
 or a whole cycle of steps.
 
-## What's only tested
-- A program that imports the package can be released, with each of those five types of item, and
+### What's only tested
+- A program that imports the package can be released, with each of the five types of item above, and
   the examples above print what they show (test/importer.sh).
 - The most memory that's held is the same for a million items as for a thousand, and is within the
   peak given above (test/costs.sh). A new buffer takes none, and once it has grown, `insert` asks
