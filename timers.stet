@@ -260,6 +260,8 @@ pub fn Timers.ask(edit self, next: u64, budget: u64) -> List<Span> {
     @has_alarms(number)
   }
 
+  // Most checks ask for nothing, and even an empty sort would be a good part of their time.
+  if chosen.is_empty() { return [] }
   var offsets = chosen.map(number => @counter.distance(next, number))
   offsets.sort()
   in_order = offsets.map(offset => @counter.after(next, offset))
